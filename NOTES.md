@@ -1,0 +1,21 @@
+# Notes
+
+## Open questions about the spec
+- **May the paver put off its start to let a queue build up?** We assume not. It starts as soon as
+  the first load arrives. So a plant that loads more slowly than the paver lays never works, even
+  on a short job that a head start would carry.
+- **Does a fleet "work" if some of its loads are rejected?** We assume so, if all the tonnage is
+  laid and the paver never stops. The report always shows the rejected tons.
+- **When does "minutes since loading" start?** We count from when loading ends.
+- **How hot is a load that's older than the cooling table's last row?** Nobody knows, so we take
+  the safe side: it's rejected, and the report says that the table ran out.
+
+## Rules that must always hold
+1. A load that's below the laying temperature at its turn is never laid, and a load that's hot
+   enough is never rejected.
+2. Every ton loaded is laid, rejected or left over, and no more is laid than the job asks for.
+3. A fleet that's said to work lays the whole job, and the paver never stops once it has started.
+4. No smaller fleet works than the one reported, and it's within my limit.
+5. If I'm told that no fleet works, none within my limit does, and I'm told why.
+6. The schedule could really be driven: no truck is in two places, and the plant and the paver
+   each serve one truck at a time.
