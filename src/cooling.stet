@@ -1,0 +1,54 @@
+// Turns the time since loading into a temperature.
+import ./units { Degrees, Ticks }
+
+pub data Reading { age: Ticks, temperature: Degrees }
+
+// A table starts at the moment of loading, and its mix never warms up.
+pub data Cooling { readings: List<Reading> }
+  where readings.size > 0 and readings[0].age == 0,
+    every i in 1..readings.size {
+      readings[i - 1].age < readings[i].age
+        and readings[i - 1].temperature >= readings[i].temperature
+    }
+
+pub fn Cooling.last_age(self) -> Ticks { @readings[@readings.size - 1].age }
+
+// Returns none if the table ends before this age.
+pub fn Cooling.temperature_at(self, age: Ticks) -> Degrees? {
+  require age >= 0
+
+  claim (result is none) == (age > @last_age())
+  claim every reading in @readings {
+    if reading.age == age { result == reading.temperature }
+  }
+
+  claim every i in 1..@readings.size {
+    if @readings[i - 1].age < age < @readings[i].age {
+      result is some(temperature) and is_on_line(@readings[i - 1], @readings[i], age, temperature)
+    }
+  }
+
+  next = try @readings.find_where(reading => reading.age >= age)
+  if next == 0 { return @readings[0].temperature }
+  interpolate(@readings[next - 1], @readings[next], age)
+}
+
+// Whether this is the straight line's temperature at this age, rounded down to a hundredth.
+spec fn is_on_line(earlier: Reading, later: Reading, age: Int, temperature: Degrees) -> Bool {
+  span = later.age - earlier.age
+  weighted =
+    earlier.temperature.units * (later.age - age) + later.temperature.units * (age - earlier.age)
+  temperature.units * span <= weighted < (temperature.units + 1) * span
+}
+
+// Rounding down keeps a comparison with the laying temperature exact, as that's in hundredths too.
+fn interpolate(earlier: Reading, later: Reading, age: Ticks) -> Degrees {
+  require earlier.age < age <= later.age
+
+  claim is_on_line(earlier, later, age, result)
+  claim if age == later.age { result == later.temperature }
+
+  drop = i128(earlier.temperature.units) - later.temperature.units
+  margin = (drop * (later.age - age)).floor_div(later.age - earlier.age)
+  Degrees.units(Int(margin + later.temperature.units))
+}
