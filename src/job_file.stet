@@ -1,0 +1,151 @@
+// Reads a job file, whose lines are `name: number`, in any order. A `#` starts a comment.
+import ./cooling { Cooling, Reading }
+import ./job { Fleet, Job, to_ticks }
+import ./units { Degrees, Minutes, Ticks, Tons, TonsPerHour }
+
+// A mistake in the file. It has no line if it's about the file as a whole.
+pub data Mistake { line: Int?, message: Text }
+
+table Setting        | label: Str {
+  total              | "total tons"
+  capacity           | "truck tons"
+  paver_rate         | "paver tons per hour"
+  loading_time       | "loading minutes"
+  haul_time          | "haul minutes"
+  return_time        | "return minutes"
+  max_trucks         | "max trucks"
+  laying_temperature | "laying temperature"
+}
+
+type Number = Decimal(2)
+
+// A number, with the line that it came from.
+type Entry { line: Int, value: Number }
+type CoolingRow { minutes: Entry, temperature: Entry }
+type Entries { settings: Map<Setting, Entry> = Map(), cooling: List<CoolingRow> = [] }
+
+const too_large = "the job's numbers are too large to simulate exactly"
+
+pub fn parse(text: Str) -> Job {
+  var entries = Entries {}
+  for index, line in text.lines() {
+    (content, _) = line.cut('#')
+    if not content.is_blank() { entries.add(index + 1, content) }
+  }
+
+  entries.job()
+}
+
+fn mistake(line: Int, take message: Text) -> Mistake { Mistake { line, message } }
+
+fn Entries.add(edit self, line: Int, content: Str) {
+  (name, some(value)) = content.cut(':')
+    else fail mistake(line, "expected a name, a colon and a number, as in \"truck tons: 20\"")
+  words = name.lower_ascii().words().map(word => Text(word))
+  if words.size == 3 and words[0] == "after" and (words[2] == "minutes" or words[2] == "minute") {
+    @cooling.push(CoolingRow { minutes: entry(line, words[1]), temperature: entry(line, value) })
+    return
+  }
+
+  label = words.join(" ")
+  setting = Setting.all.first_where(known => known.label == label) else {
+    labels = Setting.all.map(known => known.label).join(", ")
+    fail mistake(line, "\"{label}\" isn't one of: {labels}, after N minutes")
+  }
+
+  if @settings.get(setting) is some(earlier) {
+    fail mistake(line, "\"{label}\" was already given on line {earlier.line}")
+  }
+
+  @settings[setting] = entry(line, value)
+}
+
+fn entry(line: Int, text: Str) -> Entry {
+  value = Number.read(text.trim()) else fail mistake(
+    line,
+    "can't read \"{text.trim()}\" as a number: use at most two decimals, and no commas or units",
+  )
+  Entry { line, value }
+}
+
+fn Entries.job(self) -> Job {
+  missing = Setting.all.filter(setting => not @settings.has(setting))
+  if not missing.is_empty() {
+    labels = missing.map(setting => setting.label).join(", ")
+    fail Mistake { line: none, message: "the file doesn't give: {labels}" }
+  }
+
+  paver_rate = TonsPerHour.units(@positive_hundredths(:paver_rate))
+  job = Job {
+    total: Tons.units(@positive_hundredths(:total)),
+    capacity: Tons.units(@positive_hundredths(:capacity)),
+    paver_rate,
+    loading_time: @given(:loading_time).ticks(paver_rate),
+    haul_time: @given(:haul_time).ticks(paver_rate),
+    return_time: @given(:return_time).ticks(paver_rate),
+    max_trucks: @given(:max_trucks).fleet(),
+    laying_temperature: @given(:laying_temperature).degrees(),
+    cooling: @cooling_table(paver_rate),
+  }
+
+  if not job.is_countable() { fail Mistake { line: none, message: too_large } }
+  job
+}
+
+fn Entries.given(self, setting: Setting) -> Entry {
+  @settings.get(setting) else panic("a missing setting has been reported")
+}
+
+fn Entries.positive_hundredths(self, setting: Setting) -> Int {
+  Entry { line, value } = @given(setting)
+  if value <= 0 {
+    fail mistake(line, "\"{setting.label}\" has to be more than 0")
+  }
+
+  value.units
+}
+
+fn Entries.cooling_table(self, paver_rate: TonsPerHour) -> Cooling {
+  if @cooling.is_empty() {
+    fail Mistake {
+      line: none,
+      message: "the file has no cooling table, with lines such as \"after 0 minutes: 150\"",
+    }
+  }
+
+  var readings = List<Reading>()
+  for row in @cooling {
+    line = row.minutes.line
+    reading = Reading { age: row.minutes.ticks(paver_rate), temperature: row.temperature.degrees() }
+    if readings.last() is some(previous) {
+      if reading.age <= previous.age {
+        fail mistake(line, "each row of the cooling table has to be later than the one before")
+      }
+
+      if reading.temperature > previous.temperature {
+        fail mistake(line, "the cooling table's temperature can't rise")
+      }
+    } else if reading.age != 0 {
+      fail mistake(line, "the cooling table has to start with \"after 0 minutes\"")
+    }
+
+    readings.push(reading)
+  }
+
+  Cooling { readings }
+}
+
+fn Entry.ticks(self, paver_rate: TonsPerHour) -> Ticks {
+  if @value < 0 { fail mistake(@line, "minutes can't be negative") }
+  to_ticks(Minutes.units(@value.units), paver_rate) else fail mistake(@line, too_large)
+}
+
+fn Entry.degrees(self) -> Degrees { Degrees.units(@value.units) }
+
+fn Entry.fleet(self) -> Fleet {
+  if @value < 1 or @value % 1 != 0 {
+    fail mistake(@line, "the number of trucks has to be a whole number, and at least 1")
+  }
+
+  @value.to_int(:down)
+}

@@ -1,0 +1,92 @@
+const sample = """
+  total tons: 610.5
+  truck tons: 20
+  paver tons per hour: 180
+  loading minutes: 4
+  haul minutes: 25.25
+  return minutes: 20
+  max trucks: 12
+  laying temperature: 120
+  after 0 minutes: 150
+  after 90 minutes: 110
+  """
+
+// The mistake that's reported when a piece of the sample is replaced.
+fn mistake_after(piece: Str, replacement: Str) -> Text {
+  _ = parse(sample.replace(piece, replacement)) catch e {
+    return if e.line is some(line) { "{line}: {e.message}" } else { e.message }
+  }
+
+  "no mistake"
+}
+
+test "each setting goes to its own field" {
+  minute = 1_800_000
+  expect parse(sample) == Job {
+    total: 610.5,
+    capacity: 20,
+    paver_rate: 180,
+    loading_time: 4 * minute,
+    haul_time: 25 * minute + minute / 4,
+    return_time: 20 * minute,
+    max_trucks: 12,
+    laying_temperature: 120,
+    cooling: Cooling {
+      readings: [
+        Reading { age: 0, temperature: 150 },
+        Reading { age: 90 * minute, temperature: 110 },
+      ],
+    },
+  }
+}
+
+test "comments, case, spacing, order and Windows line endings don't matter" {
+  untidy = "\u{feff}# Main Street: north\n\n  Max \t Trucks :12  # hired\n"
+    + sample.replace("max trucks: 12\n", "")
+  expect parse(untidy.replace("\n", "\r\n")) == parse(sample)
+}
+
+test "a line that can't be read is named" {
+  expect mistake_after("truck tons: 20", "truck tons 20").starts_with("2: expected a name")
+  expect mistake_after("truck tons", "truck size").starts_with("2: \"truck size\" isn't one of")
+  expect mistake_after("truck tons", "total tons")
+    == "2: \"total tons\" was already given on line 1"
+  number = each("", "1,200", "20 tons", "20.125", "1e30")
+  expect mistake_after("610.5", number).starts_with("1: can't read \"{number}\" as a number")
+}
+
+test "a number that's out of range is named" {
+  expect mistake_after("610.5", "0") == "1: \"total tons\" has to be more than 0"
+  expect mistake_after("tons: 20", "tons: -20") == "2: \"truck tons\" has to be more than 0"
+  expect mistake_after("180", "0") == "3: \"paver tons per hour\" has to be more than 0"
+  expect mistake_after("25.25", "-1") == "5: minutes can't be negative"
+  expect mistake_after("trucks: 12", each("trucks: 0", "trucks: 2.5"))
+    == "7: the number of trucks has to be a whole number, and at least 1"
+}
+
+test "a job that would overflow is refused" {
+  expect mistake_after("25.25", "1e16") == "5: {too_large}"
+  expect mistake_after("25.25", "1e12") == too_large
+  expect mistake_after("610.5", "1e16") == too_large
+  expect mistake_after("tons: 20", "tons: 1e16") == too_large
+}
+
+test "everything that's missing is listed" {
+  expect mistake_after("haul minutes: 25.25\nreturn minutes: 20", "")
+    == "the file doesn't give: haul minutes, return minutes"
+  expect mistake_after("after", "# after").starts_with("the file has no cooling table")
+}
+
+test "a cooling table starts at 0, goes forward and never rises" {
+  expect mistake_after("after 0", "after 5")
+    == "9: the cooling table has to start with \"after 0 minutes\""
+  expect mistake_after("after 90", "after 0")
+    == "10: each row of the cooling table has to be later than the one before"
+  expect mistake_after("110", "150.01") == "10: the cooling table's temperature can't rise"
+  expect mistake_after("110", "150") == "no mistake"
+}
+
+test "a damaged file never causes a panic" (position: u16, replacement: Text) {
+  at = Int(position) % sample.size
+  _ = parse(sample[..at] + replacement + sample[at + 1..]) catch _ { return }
+}
