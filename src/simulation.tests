@@ -1,0 +1,39 @@
+import ./sample_jobs { Sample }
+
+// Each load as (truck, starts loading, turn, tons laid), with the times in minutes.
+fn outline(sample: Sample, fleet: Fleet) -> List<(Int, Int, Int, Int)> {
+  job = sample.job()
+  minute = 100 * job.paver_rate.units
+  simulate(job, fleet).loads.map(load => {
+    (load.truck, load.starts_loading / minute, load.turn / minute, load.laid.to_int(:down))
+  })
+}
+
+test "trucks queue at the plant and at the paver, and come back for more" {
+  expect outline(Sample {}, 3)
+    == [(1, 0, 12, 20), (2, 2, 22, 20), (3, 4, 32, 20), (1, 30, 42, 20), (2, 40, 52, 20)]
+}
+
+test "the last load is only laid as far as the job needs" {
+  expect outline(Sample { total: 25 }, 1) == [(1, 0, 12, 20), (1, 30, 42, 5)]
+}
+
+test "a load at exactly the laying temperature is laid" {
+  expect outline(Sample { total: 40, hot_minutes: 18 }, 2) == [(1, 0, 12, 20), (2, 2, 22, 20)]
+}
+
+test "a load that spoils in the queue is rejected, and ordered again" {
+  sample = each(Sample { total: 40, hot_minutes: 17 }, Sample { total: 40, table_minutes: 17 })
+  expect outline(sample, 3) == [(1, 0, 12, 20), (2, 2, 22, 0), (3, 22, 34, 20)]
+}
+
+test "mix that's too cold on arrival is never laid or ordered again" {
+  expect outline(Sample { total: 40, hot_minutes: 9 }, 2) == [(1, 0, 12, 0), (2, 2, 14, 0)]
+}
+
+test "a truck that's just in time isn't late by rounding" {
+  // A load takes 6 2/3 minutes to lay, so three take just the 20 that a truck is away.
+  loads = simulate(Sample { total: 2000, tons_per_hour: 180 }.job(), 4).loads
+  expect loads.size == 100
+  for i in 4..loads.size { expect loads[i].arrives == loads[i - 1].leaves_paver }
+}
