@@ -1,3 +1,4 @@
+import ./model { Delivery, SmallFleet, SmallJob }
 import ./sample_jobs { Sample }
 
 // Each load as (truck, starts loading, turn, tons laid), with the times in minutes.
@@ -36,4 +37,27 @@ test "a truck that's just in time isn't late by rounding" {
   loads = simulate(Sample { total: 2000, tons_per_hour: 180 }.job(), 4).loads
   expect loads.size == 100
   for i in 4..loads.size { expect loads[i].arrives == loads[i - 1].leaves_paver }
+}
+
+fn expect_same_as_model(sample: Sample, fleet: Fleet) {
+  job = sample.job()
+  step = laying_time(1)
+  deliveries = simulate(job, fleet).loads.map(load => Delivery {
+    truck: load.truck,
+    loaded_at: load.leaves_plant / step,
+    turn: load.turn / step,
+    is_rejected: load.is_rejected,
+  })
+
+  expect deliveries == model.play(sample, fleet).deliveries
+}
+
+test "any small job runs as it does in the model" (job: SmallJob, fleet: SmallFleet) {
+  expect_same_as_model(job.sample(), fleet)
+}
+
+test "busy jobs run as they do in the model" {
+  for sample in model.busy_jobs() {
+    for fleet in 1..=sample.max_trucks { expect_same_as_model(sample, fleet) }
+  }
 }
