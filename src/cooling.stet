@@ -17,20 +17,24 @@ pub fn Cooling.last_age(self) -> Ticks { @readings[@readings.size - 1].age }
 pub fn Cooling.temperature_at(self, age: Ticks) -> Degrees? {
   require age >= 0
 
-  claim (result is none) == (age > @last_age())
-  claim every reading in @readings {
-    if reading.age == age { result == reading.temperature }
-  }
-
-  claim every i in 1..@readings.size {
-    if @readings[i - 1].age < age < @readings[i].age {
-      result is some(temperature) and is_on_line(@readings[i - 1], @readings[i], age, temperature)
-    }
-  }
+  claim @gives(age, result)
 
   next = try @readings.find_where(reading => reading.age >= age)
   if next == 0 { return @readings[0].temperature }
   interpolate(@readings[next - 1], @readings[next], age)
+}
+
+// Whether this is the table's answer: a row's own temperature, or else one between two rows.
+pub spec fn Cooling.gives(self, age: Int, answer: Degrees?) -> Bool {
+  (answer is none) == (age > @last_age())
+    and (every reading in @readings {
+      if reading.age == age { answer == reading.temperature }
+    })
+    and every i in 1..@readings.size {
+      if @readings[i - 1].age < age < @readings[i].age {
+        answer is some(temperature) and is_on_line(@readings[i - 1], @readings[i], age, temperature)
+      }
+    }
 }
 
 // Whether this is the straight line's temperature at this age, rounded down to a hundredth.

@@ -52,7 +52,7 @@ pub fn Job.round_trip(self) -> Ticks {
 // would take, and for each load that's laid, fewer than `loads_needed` are rejected.
 pub fn Job.is_countable(self) -> Bool {
   loads = i128(@loads_needed())
-  round_trip = i128(@capacity.units) * ticks_per_hundredth_of_a_ton
-    + @loading_time + @haul_time + @return_time
+  round_trip =
+    i128(@capacity.units) * ticks_per_hundredth_of_a_ton + @loading_time + @haul_time + @return_time
   round_trip <= Int.max_value() / loads and loads * @capacity.units <= Int.max_value() / loads
 }

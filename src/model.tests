@@ -103,9 +103,13 @@ fn Site.move_a_truck(edit self) -> Bool {
 fn Site.take_turn(edit self, truck: Truck) {
   age = @now - truck.loaded_at
   is_rejected = age > @steps(@sample.hot_minutes) or age > @steps(@sample.table_minutes)
-  @story.deliveries.push(
-    Delivery { truck: truck.number, loaded_at: truck.loaded_at, turn: @now, is_rejected },
-  )
+  @story.deliveries.push(Delivery {
+    truck: truck.number,
+    loaded_at: truck.loaded_at,
+    turn: @now,
+    is_rejected,
+  })
+
   if not is_rejected {
     @paver.push(truck)
     return

@@ -30,4 +30,6 @@ pub fn Sample.text(self) -> Text {
     """
 }
 
-pub fn Sample.job(self) -> Job { job_file.parse(@text()) catch e { panic("{e.message}") } }
+pub fn Sample.job(self) -> Job {
+  job_file.parse(@text()) catch e { panic("{e.message}") }
+}

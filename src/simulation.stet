@@ -6,7 +6,7 @@
 //
 // Every truck takes the same time on the road, so none overtakes another. That lets each load be
 // worked out from the ones before it, with no queue of events.
-import ./job { Fleet, Job, laying_time }
+import ./job { Fleet, Job, laying_time, ticks_per_hundredth_of_a_ton }
 import ./units { Degrees, Ticks, Tons }
 
 // One truck's round trip.
@@ -31,15 +31,56 @@ pub data Run {
   is_short_of_trucks: Bool,
 }
 
-pub fn is_hot_enough(job: Job, temperature: Degrees?) -> Bool {
-  temperature is some(degrees) and degrees >= job.laying_temperature
+// A load is rejected just when it isn't known to be hot enough at its turn, and then none is laid.
+pub spec fn is_judged_fairly(job: Job, load: Load) -> Bool {
+  is_hot = load.temperature is some(degrees) and degrees >= job.laying_temperature
+  job.cooling.gives(load.turn - load.leaves_plant, load.temperature)
+    and load.is_rejected == (not is_hot)
+    and if is_hot { 0 < load.laid <= job.capacity } else { load.laid == 0 }
+}
+
+// Each part of the trip takes the time that the job gives it.
+pub spec fn keeps_time(job: Job, load: Load) -> Bool {
+  load.leaves_plant == load.starts_loading + job.loading_time
+    and load.arrives == load.leaves_plant + job.haul_time
+    and load.turn >= load.arrives
+    and load.leaves_paver == load.turn + load.laid.units * ticks_per_hundredth_of_a_ton
+    and load.returns == load.leaves_paver + job.return_time
+}
+
+// The plant and the paver each serve one truck at a time, and a truck makes one trip at a time.
+spec fn can_follow(earlier: Load, later: Load) -> Bool {
+  earlier.leaves_plant <= later.starts_loading
+    and earlier.leaves_paver <= later.turn
+    and if earlier.truck == later.truck { earlier.returns <= later.starts_loading }
 }
 
 pub fn simulate(job: Job, fleet: Fleet) -> Run {
+  claim every load in result.loads { is_judged_fairly(job, load) and keeps_time(job, load) }
+  claim every load in result.loads { 1 <= load.truck <= fleet }
+  claim every j in 0..result.loads.size {
+    every i in 0..j { can_follow(result.loads[i], result.loads[j]) }
+  }
+
+  claim result.loads.sum(load => load.laid) <= job.total
+
   needed = job.loads_needed()
   var loads = List<Load>(), reorder_times = List<Ticks>()
   var plant_free = 0, paver_free = 0, unlaid = job.total, is_short_of_trucks = false
   while loads.size < needed + reorder_times.size {
+    invariant every load in loads { is_judged_fairly(job, load) and keeps_time(job, load) }
+    invariant every i, load in loads { load.truck == i % fleet + 1 }
+    invariant every load in loads {
+      load.leaves_plant <= plant_free and load.leaves_paver <= paver_free
+    }
+
+    invariant every j in 0..loads.size {
+      every i in 0..j { can_follow(loads[i], loads[j]) }
+    }
+
+    invariant unlaid >= 0 and loads.sum(load => load.laid) + unlaid == job.total
+    invariant unlaid.units > (needed + reorder_times.size - loads.size - 1) * job.capacity.units
+
     number = loads.size
     ordered = if number < needed { 0 } else { reorder_times[number - needed] }
     plant_ready = max(plant_free, ordered)
@@ -65,7 +106,7 @@ fn deliver(job: Job, truck: Int, starts_loading: Ticks, paver_free: Ticks, unlai
   arrives = leaves_plant + job.haul_time
   turn = max(arrives, paver_free)
   temperature = job.cooling.temperature_at(turn - leaves_plant)
-  is_rejected = not is_hot_enough(job, temperature)
+  is_rejected = not (temperature is some(degrees) and degrees >= job.laying_temperature)
   laid: Tons = if is_rejected { 0 } else { min(job.capacity, unlaid) }
   leaves_paver = turn + laying_time(laid)
   Load {
