@@ -1,0 +1,72 @@
+// Adds up a run: where its tons went, and whether the paver stopped.
+import ./job { Job }
+import ./simulation { Load }
+import ./units { Ticks, Tons }
+
+pub data Tally {
+  load_count: Int,
+  loaded: Tons,
+  laid: Tons,
+  rejected: Tons,
+  left_over: Tons,  // What was still in a truck when the job was done.
+  stops: Int,
+  stopped_time: Ticks,
+  start: Ticks?,  // The paver's start and finish are none if nothing was laid.
+  finish: Ticks?,
+  longest_wait: Ticks,
+  loads_past_table: Int,  // Those rejected because the cooling table didn't go far enough.
+  works: Bool,
+}
+
+// The whole job is laid, and each load that's laid takes over as soon as the one before is done.
+pub spec fn is_paved_without_stopping(job: Job, loads: [Load]) -> Bool {
+  accepted = loads.filter(load => not load.is_rejected)
+  accepted.sum(load => load.laid) == job.total
+    and every i in 1..accepted.size { accepted[i].turn <= accepted[i - 1].leaves_paver }
+}
+
+pub fn Tally.of(job: Job, loads: [Load]) -> Tally {
+  claim result.loaded == result.laid + result.rejected + result.left_over
+  claim result.loaded == job.capacity * loads.size
+  claim result.rejected == job.capacity * loads.count(load => load.is_rejected)
+  claim result.laid == loads.filter(load => not load.is_rejected).sum(load => load.laid)
+  claim result.works == is_paved_without_stopping(job, loads)
+
+  accepted = loads.filter(load => not load.is_rejected)
+  var stops = 0, stopped_time = 0
+  for i in 1..accepted.size {
+    invariant stops >= 0
+    invariant (stops == 0) == every k in 1..i { accepted[k].turn <= accepted[k - 1].leaves_paver }
+
+    gap = accepted[i].turn - accepted[i - 1].leaves_paver
+    if gap > 0 {
+      stops += 1
+      stopped_time += gap
+    }
+  }
+
+  var laid: Tons = 0, left_over: Tons = 0
+  for i, load in accepted {
+    invariant laid == accepted[..i].sum(done => done.laid)
+    invariant laid + left_over == job.capacity * i
+
+    laid += load.laid
+    left_over += job.capacity - load.laid
+  }
+
+  prove accepted.size + loads.count(load => load.is_rejected) == loads.size
+  Tally {
+    load_count: loads.size,
+    loaded: job.capacity * loads.size,
+    laid,
+    rejected: job.capacity * loads.count(load => load.is_rejected),
+    left_over,
+    stops,
+    stopped_time,
+    start: accepted.first()?.turn,
+    finish: accepted.last()?.leaves_paver,
+    longest_wait: loads.map(load => load.wait()).max() else 0,
+    loads_past_table: loads.count(load => load.temperature is none),
+    works: laid == job.total and stops == 0,
+  }
+}

@@ -1,0 +1,58 @@
+import ./job { laying_time }
+import ./model { SmallFleet, SmallJob }
+import ./sample_jobs { Sample }
+import ./simulation { simulate }
+
+fn tally_of(sample: Sample, fleet: Int) -> Tally {
+  job = sample.job()
+  Tally.of(job, simulate(job, fleet).loads)
+}
+
+test "a run with a rejected load, a stop and some mix left over" {
+  minute = 1_200_000
+  expect tally_of(Sample { total: 25, table_minutes: 17 }, 3) == Tally {
+    load_count: 3,
+    loaded: 60,
+    laid: 25,
+    rejected: 20,
+    left_over: 15,
+    stops: 1,
+    stopped_time: 12 * minute,
+    start: 12 * minute,
+    finish: 36 * minute + minute / 2,
+    longest_wait: 8 * minute,
+    loads_past_table: 1,
+    works: false,
+  }
+}
+
+test "a paver that never starts has no stops, but doesn't work" {
+  tally = tally_of(Sample { hot_minutes: 9 }, 3)
+  expect tally.stops == 0 and tally.start is none and tally.rejected == 100
+  expect not tally.works
+}
+
+fn expect_same_as_model(sample: Sample, fleet: Int) {
+  tally = tally_of(sample, fleet)
+  story = model.play(sample, fleet)
+  step = laying_time(1)
+  expect [tally.loaded, tally.laid, tally.rejected, tally.left_over]
+    == [Tons(story.loaded), Tons(story.laid), Tons(story.rejected), Tons(story.left_over)]
+  expect tally.stops == story.stops and tally.stopped_time == story.stopped_steps * step
+  expect tally.finish == story.finish.map(steps => steps * step)
+
+  // From its start to its finish, the paver is either laying or counted as stopped.
+  if tally.start is some(start) and tally.finish is some(finish) {
+    expect finish - start == story.laid * step + tally.stopped_time
+  }
+}
+
+test "any small job adds up as it does in the model" (job: SmallJob, fleet: SmallFleet) {
+  expect_same_as_model(job.sample(), fleet)
+}
+
+test "busy jobs add up as they do in the model" {
+  for sample in model.busy_jobs() {
+    for fleet in 1..=sample.max_trucks { expect_same_as_model(sample, fleet) }
+  }
+}
