@@ -11,7 +11,7 @@ pub data Cooling { readings: List<Reading> }
         and readings[i - 1].temperature >= readings[i].temperature
     }
 
-pub fn Cooling.last_age(self) -> Ticks { @readings[@readings.size - 1].age }
+pub fn Cooling.last(self) -> Reading { @readings[@readings.size - 1] }
 
 // Returns none if the table ends before this age.
 pub fn Cooling.temperature_at(self, age: Ticks) -> Degrees? {
@@ -26,7 +26,7 @@ pub fn Cooling.temperature_at(self, age: Ticks) -> Degrees? {
 
 // Whether this is the table's answer: a row's own temperature, or else one between two rows.
 pub spec fn Cooling.gives(self, age: Int, answer: Degrees?) -> Bool {
-  (answer is none) == (age > @last_age())
+  (answer is none) == (age > @last().age)
     and (every reading in @readings {
       if reading.age == age { answer == reading.temperature }
     })

@@ -3,7 +3,7 @@ import ./job { Fleet, Job, laying_time }
 import ./units { Degrees }
 
 pub type Obstacle =
-  | arrives_cold(Degrees)   // Even a load that never waits is only this hot.
+  | arrives_cold(Degrees)   // Even a load that never waits is no hotter than this.
   | table_ends_on_the_road  // The cooling table is shorter than the haul.
   | slow_plant              // A load takes longer to fill than to lay.
   | too_few_trucks(Fleet)   // It takes at least this many, which is over the limit.
@@ -20,9 +20,12 @@ pub fn find(job: Job) -> List<Obstacle> {
   claim not result.is_empty()
 
   var obstacles = List<Obstacle>()
-  match job.cooling.temperature_at(job.haul_time) {
-    none => obstacles.push(:table_ends_on_the_road)
-    some(degrees) => if degrees < job.laying_temperature { obstacles.push(:arrives_cold(degrees)) }
+  last_row = job.cooling.last()
+  hottest = job.cooling.temperature_at(job.haul_time) else last_row.temperature
+  if hottest < job.laying_temperature {
+    obstacles.push(:arrives_cold(hottest))
+  } else if last_row.age < job.haul_time {
+    obstacles.push(:table_ends_on_the_road)
   }
 
   if job.loads_needed() > 1 and job.loading_time > laying_time(job.capacity) {
