@@ -6,6 +6,10 @@ import ./units { Degrees, Minutes, Ticks, Tons, TonsPerHour }
 // A mistake in the file. It has no line if it's about the file as a whole.
 pub data Mistake { line: Int?, message: Text }
 
+pub fn Mistake.text(self) -> Text {
+  if @line is some(line) { "line {line}: {@message}" } else { @message }
+}
+
 table Setting        | label: Str {
   total              | "total tons"
   capacity           | "truck tons"

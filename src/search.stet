@@ -43,3 +43,10 @@ pub fn search(job: Job, extent: Extent) -> Search {
 
   Search { tallies, smallest, is_saturated: false }
 }
+
+// The smallest fleet that works, or else the one that stops the paver for the least time.
+pub fn Search.best(self) -> Fleet {
+  if @smallest is some(fleet) { return fleet }
+  index = @tallies.find_min_by(tally => tally.stopped_time) else panic("one truck is always tried")
+  index + 1
+}

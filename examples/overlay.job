@@ -1,0 +1,14 @@
+# A half-day overlay. Temperatures are in Celsius.
+total tons: 390
+truck tons: 20
+paver tons per hour: 150
+loading minutes: 4
+haul minutes: 15
+return minutes: 12
+max trucks: 10
+
+laying temperature: 130
+after 0 minutes: 155
+after 20 minutes: 143
+after 40 minutes: 133
+after 90 minutes: 112

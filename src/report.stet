@@ -1,0 +1,141 @@
+// Words the search's answer for the planner.
+import unicode
+import unicode/wrapping
+import ./job { Fleet, Job, laying_time }
+import ./obstacles { Obstacle }
+import ./search { Search }
+import ./tally { Tally }
+import ./units { Ticks }
+
+const page_width = 80.0
+
+// The smallest fleet that works, or else why there's none.
+pub fn verdict(job: Job, found: Search) -> Text {
+  if found.smallest is some(fleet) {
+    answer = "The smallest fleet that keeps the paver moving is {trucks(fleet)}.\n"
+    rejected = found.tallies[fleet - 1].rejected
+    if rejected == 0 { return answer }
+    return answer + "But {brief(rejected)} tons cool too much in its queue, and are rejected.\n"
+  }
+
+  var text = "No fleet within the limit of {trucks(job.max_trucks)} keeps the paver moving.\n"
+  for obstacle in obstacles.find(job) { text += paragraph(explain(job, obstacle), bullet: "- ") }
+  if found.tallies[found.best() - 1].start is not none {
+    text += "The paver is stopped for the least time with {trucks(found.best())}.\n"
+  }
+
+  text
+}
+
+fn explain(job: Job, obstacle: Obstacle) -> Text {
+  match obstacle {
+    :arrives_cold(degrees) => """
+      The mix is down to {brief(degrees)} degrees by the time that it arrives, which is below the
+      laying temperature of {brief(job.laying_temperature)}. Every load is rejected.
+      """
+    :table_ends_on_the_road => """
+      The haul takes {minutes(job, job.haul_time)}, but the cooling table ends at
+      {minutes(job, job.cooling.last().age)}. Every load is rejected.
+      """
+    :slow_plant => """
+      The plant is too slow. It takes {minutes(job, job.loading_time)} to fill a truck, and the
+      paver lays that load in {minutes(job, laying_time(job.capacity), :down)}. More trucks can't help.
+      """
+    :too_few_trucks(fewest) => """
+      There are too few trucks. A round trip takes {minutes(job, job.round_trip())}, and a load
+      lasts the paver {minutes(job, laying_time(job.capacity))}, so this job needs at least
+      {trucks(fewest)}.
+      """
+    :spoils_in_queue(fewest) => """
+      Loads spoil in the queue. It takes {trucks(fewest)} to supply the paver, but from there up to
+      the limit, loads wait so long that they're rejected, and the paver runs out of mix.
+      """
+  }
+}
+
+// A row for each fleet that was tried.
+pub fn comparison(job: Job, found: Search) -> Text {
+  var rows: List<List<Text>> = [
+    ["Trucks", "Paver", "Stopped", "Rejected", "Longest wait", "Finish"],
+    ["", "", "(min)", "(tons)", "(min)", "(min)"],
+  ]
+  for i, tally in found.tallies {
+    rows.push([
+      "{i + 1}",
+      paver_outcome(tally),
+      cell(job, tally.stopped_time, :up),
+      tally.rejected.text().with_commas(),
+      cell(job, tally.longest_wait),
+      tally.finish.map(finish => cell(job, finish)) else "-",
+    ])
+  }
+
+  var text = unicode.format_table(rows, [:right, :left, :right, :right, :right, :right])
+  if found.is_saturated {
+    text += "Any larger fleet does just the same as {trucks(found.tallies.size)}.\n"
+  }
+
+  text
+}
+
+fn paver_outcome(tally: Tally) -> Text {
+  if tally.works { return "keeps moving" }
+  if tally.start is none { return "never starts" }
+  if tally.stops == 1 { "stops once" } else { "stops {tally.stops.with_commas()} times" }
+}
+
+// How one fleet does, and where its tons go.
+pub fn account(job: Job, fleet: Fleet, tally: Tally) -> Text {
+  var summary = "With {trucks(fleet)}, the paver {paver_outcome(tally)}"
+  if tally.stops > 0 {
+    summary += ", for {minutes(job, tally.stopped_time, :up)} in all"
+  }
+
+  if tally.start is some(start) and tally.finish is some(finish) {
+    summary += ". It starts at minute {brief(job.to_minutes(start, :half_up))}"
+    summary += " and finishes at minute {brief(job.to_minutes(finish, :half_up))}"
+  }
+
+  rows: List<List<Text>> = [
+    ["  Laid", tally.laid.text().with_commas(), "tons"],
+    ["  Rejected", tally.rejected.text().with_commas(), "tons"],
+    ["  Left over", tally.left_over.text().with_commas(), "tons"],
+    [
+      "  Loaded",
+      tally.loaded.text().with_commas(),
+      "tons, in {tally.load_count.with_noun("load")}",
+    ],
+  ]
+  paragraph("{summary}.") + unicode.format_table(rows, [:left, :right])
+}
+
+// Warns if any of these runs rejected a load that, for all the table says, was hot enough.
+pub fn table_warning(job: Job, tallies: [Tally]) -> Text? {
+  last_row = job.cooling.last()
+  if last_row.temperature < job.laying_temperature { return none }
+  if tallies.all(tally => tally.loads_past_table == 0) { return none }
+  paragraph("""
+    Note: some loads were rejected only because they were older than the cooling table, which ends
+    at {minutes(job, last_row.age)}. A longer table may change these results.
+    """)
+}
+
+fn trucks(count: Int) -> Text { count.with_noun("truck") }
+
+fn brief<D: Decimal>(number: D) -> Text { number.text().without_trailing_zeros().with_commas() }
+
+// A stop's length is rounded up, so that it's never shown as 0.
+fn minutes(job: Job, time: Ticks, rounding: Round = :half_up) -> Text {
+  count = job.to_minutes(time, rounding)
+  if count == 1 { "1 minute" } else { "{brief(count)} minutes" }
+}
+
+fn cell(job: Job, time: Ticks, rounding: Round = :half_up) -> Text {
+  job.to_minutes(time, rounding).text().with_commas()
+}
+
+fn paragraph(prose: Str, bullet: Str = "") -> Text {
+  width = page_width - F64(bullet.size)
+  rows = wrapping.at_spaces(prose.replace("\n", " "), width, word => F64(word.size))
+  bullet + rows.join("\n" + " ".repeat(bullet.size)) + "\n"
+}
