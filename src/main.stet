@@ -10,6 +10,7 @@ import ./report
 import ./search { Search }
 import ./simulation { simulate }
 import ./tally { Tally }
+import ./timeline
 
 // Finds the smallest fleet of asphalt trucks that keeps the paver moving.
 data Options {
@@ -30,11 +31,13 @@ fn read_job(file: cli.FileOrDash) -> Job {
 
 fn full_report(job: Job, found: Search) -> Text {
   fleet = found.best()
-  tally = Tally.of(job, simulate(job, fleet).loads)
+  loads = simulate(job, fleet).loads
+  tally = Tally.of(job, loads)
   var sections: List<Text> = [report.verdict(job, found)]
   if report.table_warning(job, found.tallies) is some(warning) { sections.push(warning) }
   sections.push(report.comparison(job, found))
   sections.push(report.account(job, fleet, tally))
+  sections.push(timeline.draw(job, loads))
   sections.join("\n")
 }
 

@@ -33,6 +33,22 @@ test "the whole report for a job that works" with scenarios {
       Left over   10.00  tons
       Loaded     100.00  tons, in 5 loads
 
+    Timeline, at 1 minute to a column
+    Paver:  # laying   ! stopped
+    Trucks: L loading  > hauling  . queuing  U unloading  X rejected  < returning
+
+    Minute   |0        |10       |20       |30       |40       |50
+    Paver                #############################################
+    Truck 1  LL>>>>>>>>>>UUUUUUUUUU<<<<<<<<LL>>>>>>>>>>UUUUUUUUUU<<<<<<<<
+    Truck 2    LL>>>>>>>>>>........UUUUUUUUUU<<<<<<<<LL>>>>>>>>>>UUUUU<<<
+    Truck 3      LL>>>>>>>>>>................UUUUUUUUUU<<<<<<<<
+
+    Minute   |60
+    Paver
+    Truck 1
+    Truck 2  <<<<<
+    Truck 3
+
     """
   with_tool(() => {
     expect run_command("job") == CommandResult { stdout: expected }
