@@ -4,7 +4,7 @@
 import cli
 import io
 import system
-import ./job { Job }
+import ./job { Fleet, Job }
 import ./job_file
 import ./report
 import ./search { Search }
@@ -16,9 +16,11 @@ import ./timeline
 data Options {
   file: cli.FileOrDash,  // the job file, or - for standard input
   all: Bool,             // compare every fleet up to the limit, even after one works
+  trucks: Fleet?,        // show this fleet's tons and timeline, in place of the best one's
+  loads: Bool,           // list each load's times and temperature
 }
 
-Options is cli.Cli { file as "FILE" }
+Options is cli.Cli { file as "FILE", trucks as "--trucks N" }
 
 const no_fleet_works: u8 = 1
 const bad_input: u8 = 2
@@ -29,15 +31,16 @@ fn read_job(file: cli.FileOrDash) -> Job {
   job_file.parse(io.reader_or_stdin(file.path()).read_all().utf8_lossy())
 }
 
-fn full_report(job: Job, found: Search) -> Text {
-  fleet = found.best()
+fn full_report(job: Job, found: Search, options: Options) -> Text {
+  fleet = options.trucks else found.best()
   loads = simulate(job, fleet).loads
   tally = Tally.of(job, loads)
   var sections: List<Text> = [report.verdict(job, found)]
-  if report.table_warning(job, found.tallies) is some(warning) { sections.push(warning) }
+  if report.table_warning(job, found.tallies + [tally]) is some(warning) { sections.push(warning) }
   sections.push(report.comparison(job, found))
   sections.push(report.account(job, fleet, tally))
   sections.push(timeline.draw(job, loads))
+  if options.loads { sections.push(report.load_list(job, loads)) }
   sections.join("\n")
 }
 
@@ -55,7 +58,7 @@ fn main() -> u8 {
   }
 
   found = search.search(job, if options.all { :every_fleet } else { :until_one_works })
-  io.with_stdout(print => print(full_report(job, found))) catch e {
+  io.with_stdout(print => print(full_report(job, found, options))) catch e {
     return complain(lost_output, "the report is incomplete: {e}")
   }
 

@@ -64,6 +64,30 @@ test "--all goes on to larger fleets, which may be worse" with scenarios {
   })
 }
 
+test "--trucks shows another fleet, even one over the limit, but the answer stays" with scenarios {
+  with_tool(() => {
+    ran = run_sample(Sample { hot_minutes: 40, max_trucks: 4 }, "--trucks 5")
+    expect ran.exit_code == 0 and ran.stdout.contains("keeps the paver moving is 3 trucks.\n")
+    expect ran.stdout.contains("With 5 trucks, the paver stops once, for 12 minutes in all.")
+    expect run_command("job --trucks 9223372036854775807").exit_code == 0
+    expect run_command("job --trucks 0").exit_code == 2
+  })
+}
+
+test "--loads lists every load" with scenarios {
+  expected = """
+    Load  Truck  Loaded  Arrives   Turn  Leaves   Back  Degrees  Tons laid
+       1      1    2.00    12.00  12.00   22.00  30.00   140.00      20.00
+       2      2    4.00    14.00  22.00   22.00  30.00  unknown   rejected
+       3      1   32.00    42.00  42.00   44.50  52.50   140.00       5.00
+
+    """
+  with_tool(() => {
+    ran = run_sample(Sample { total: 25, table_minutes: 17 }, "--trucks 2 --loads")
+    expect ran.stdout.ends_with(expected)
+  })
+}
+
 test "a fleet that works by wasting mix says so at once" with scenarios {
   with_tool(() => {
     expect verdict_of(Sample { total: 200, loading: 3, haul: 15, hot_minutes: 35 })

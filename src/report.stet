@@ -4,6 +4,7 @@ import unicode/wrapping
 import ./job { Fleet, Job, laying_time }
 import ./obstacles { Obstacle }
 import ./search { Search }
+import ./simulation { Load }
 import ./tally { Tally }
 import ./units { Ticks }
 
@@ -107,6 +108,28 @@ pub fn account(job: Job, fleet: Fleet, tally: Tally) -> Text {
     ],
   ]
   paragraph("{summary}.") + unicode.format_table(rows, [:left, :right])
+}
+
+// A row for each load, with the minute at which each part of its trip happens.
+pub fn load_list(job: Job, loads: [Load]) -> Text {
+  var rows: List<List<Text>> = [
+    ["Load", "Truck", "Loaded", "Arrives", "Turn", "Leaves", "Back", "Degrees", "Tons laid"],
+  ]
+  for i, load in loads {
+    rows.push([
+      "{i + 1}",
+      "{load.truck}",
+      cell(job, load.leaves_plant),
+      cell(job, load.arrives),
+      cell(job, load.turn),
+      cell(job, load.leaves_paver),
+      cell(job, load.returns),
+      load.temperature.map(degrees => degrees.text()) else "unknown",
+      if load.is_rejected { "rejected" } else { load.laid.text().with_commas() },
+    ])
+  }
+
+  unicode.format_table(rows, List.filled(rows[0].size, unicode.Align.right))
 }
 
 // Warns if any of these runs rejected a load that, for all the table says, was hot enough.
