@@ -33,14 +33,14 @@ fn read_job(file: cli.FileOrDash) -> Job {
 
 fn full_report(job: Job, found: Search, options: Options) -> Text {
   fleet = options.trucks else found.best()
-  loads = simulate(job, fleet).loads
-  tally = Tally.of(job, loads)
+  run = simulate(job, fleet)
+  tally = Tally.of(job, run.loads)
   var sections: List<Text> = [report.verdict(job, found)]
   if report.table_warning(job, found.tallies + [tally]) is some(warning) { sections.push(warning) }
   sections.push(report.comparison(job, found))
   sections.push(report.account(job, fleet, tally))
-  sections.push(timeline.draw(job, loads))
-  if options.loads { sections.push(report.load_list(job, loads)) }
+  sections.push(timeline.draw(job, run))
+  if options.loads { sections.push(report.load_list(job, run)) }
   sections.join("\n")
 }
 

@@ -4,7 +4,7 @@ import unicode/wrapping
 import ./job { Fleet, Job, laying_time }
 import ./obstacles { Obstacle }
 import ./search { Search }
-import ./simulation { Load }
+import ./simulation { Run }
 import ./tally { Tally }
 import ./units { Ticks }
 
@@ -111,14 +111,14 @@ pub fn account(job: Job, fleet: Fleet, tally: Tally) -> Text {
 }
 
 // A row for each load, with the minute at which each part of its trip happens.
-pub fn load_list(job: Job, loads: [Load]) -> Text {
+pub fn load_list(job: Job, run: Run) -> Text {
   var rows: List<List<Text>> = [
     ["Load", "Truck", "Loaded", "Arrives", "Turn", "Leaves", "Back", "Degrees", "Tons laid"],
   ]
-  for i, load in loads {
+  for i, load in run.loads {
     rows.push([
       "{i + 1}",
-      "{load.truck}",
+      "{run.truck(i)}",
       cell(job, load.leaves_plant),
       cell(job, load.arrives),
       cell(job, load.turn),

@@ -11,7 +11,6 @@ import ./units { Degrees, Ticks, Tons }
 
 // One truck's round trip.
 pub data Load {
-  truck: Int,  // Trucks are numbered from 1.
   starts_loading: Ticks,
   leaves_plant: Ticks,
   arrives: Ticks,
@@ -26,10 +25,14 @@ pub data Load {
 pub fn Load.wait(self) -> Ticks { @turn - @arrives }
 
 pub data Run {
+  fleet: Fleet,
   loads: List<Load>,
   // Whether the plant ever waited for a truck. If it didn't, more trucks would change nothing.
   is_short_of_trucks: Bool,
 }
+
+// The truck that carries the load at this index. Trucks take turns, and are numbered from 1.
+pub fn Run.truck(self, index: Size) -> Int { index % @fleet + 1 }
 
 // A load is rejected just when it isn't known to be hot enough at its turn, and then none is laid.
 pub spec fn is_judged_fairly(job: Job, load: Load) -> Bool {
@@ -49,17 +52,19 @@ pub spec fn keeps_time(job: Job, load: Load) -> Bool {
 }
 
 // The plant and the paver each serve one truck at a time, and a truck makes one trip at a time.
-spec fn can_follow(earlier: Load, later: Load) -> Bool {
+spec fn can_follow(earlier: Load, later: Load, is_same_truck: Bool) -> Bool {
   earlier.leaves_plant <= later.starts_loading
     and earlier.leaves_paver <= later.turn
-    and if earlier.truck == later.truck { earlier.returns <= later.starts_loading }
+    and if is_same_truck { earlier.returns <= later.starts_loading }
 }
 
 pub fn simulate(job: Job, fleet: Fleet) -> Run {
   claim every load in result.loads { is_judged_fairly(job, load) and keeps_time(job, load) }
-  claim every load in result.loads { 1 <= load.truck <= fleet }
+  claim every i in 0..result.loads.size { 1 <= result.truck(i) <= fleet }
   claim every j in 0..result.loads.size {
-    every i in 0..j { can_follow(result.loads[i], result.loads[j]) }
+    every i in 0..j {
+      can_follow(result.loads[i], result.loads[j], result.truck(i) == result.truck(j))
+    }
   }
 
   claim result.loads.sum(load => load.laid) <= job.total
@@ -69,13 +74,12 @@ pub fn simulate(job: Job, fleet: Fleet) -> Run {
   var plant_free = 0, paver_free = 0, unlaid = job.total, is_short_of_trucks = false
   while loads.size < needed + reorder_times.size {
     invariant every load in loads { is_judged_fairly(job, load) and keeps_time(job, load) }
-    invariant every i, load in loads { load.truck == i % fleet + 1 }
     invariant every load in loads {
       load.leaves_plant <= plant_free and load.leaves_paver <= paver_free
     }
 
     invariant every j in 0..loads.size {
-      every i in 0..j { can_follow(loads[i], loads[j]) }
+      every i in 0..j { can_follow(loads[i], loads[j], i % fleet == j % fleet) }
     }
 
     invariant unlaid >= 0 and loads.sum(load => load.laid) + unlaid == job.total
@@ -87,7 +91,7 @@ pub fn simulate(job: Job, fleet: Fleet) -> Run {
     truck_ready = if number < fleet { 0 } else { loads[number - fleet].returns }
     if truck_ready > plant_ready { is_short_of_trucks = true }
 
-    load = deliver(job, number % fleet + 1, max(plant_ready, truck_ready), paver_free, unlaid)
+    load = deliver(job, max(plant_ready, truck_ready), paver_free, unlaid)
 
     // A load that's too cold without having waited isn't replaced, as the next would be no warmer.
     if load.is_rejected and load.wait() > 0 { reorder_times.push(load.turn) }
@@ -97,11 +101,11 @@ pub fn simulate(job: Job, fleet: Fleet) -> Run {
     loads.push(load)
   }
 
-  Run { loads, is_short_of_trucks }
+  Run { fleet, loads, is_short_of_trucks }
 }
 
 // Follows one truck from the plant to the paver and back.
-fn deliver(job: Job, truck: Int, starts_loading: Ticks, paver_free: Ticks, unlaid: Tons) -> Load {
+fn deliver(job: Job, starts_loading: Ticks, paver_free: Ticks, unlaid: Tons) -> Load {
   leaves_plant = starts_loading + job.loading_time
   arrives = leaves_plant + job.haul_time
   turn = max(arrives, paver_free)
@@ -110,7 +114,6 @@ fn deliver(job: Job, truck: Int, starts_loading: Ticks, paver_free: Ticks, unlai
   laid: Tons = if is_rejected { 0 } else { min(job.capacity, unlaid) }
   leaves_paver = turn + laying_time(laid)
   Load {
-    truck,
     starts_loading,
     leaves_plant,
     arrives,

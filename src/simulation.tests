@@ -5,8 +5,10 @@ import ./sample_jobs { Sample }
 fn outline(sample: Sample, fleet: Fleet) -> List<(Int, Int, Int, Int)> {
   job = sample.job()
   minute = 100 * job.paver_rate.units
-  simulate(job, fleet).loads.map(load => {
-    (load.truck, load.starts_loading / minute, load.turn / minute, load.laid.to_int(:down))
+  run = simulate(job, fleet)
+  List.filled_by(run.loads.size, i => {
+    load = run.loads[i]
+    (run.truck(i), load.starts_loading / minute, load.turn / minute, load.laid.to_int(:down))
   })
 }
 
@@ -42,11 +44,12 @@ test "a truck that's just in time isn't late by rounding" {
 fn expect_same_as_model(sample: Sample, fleet: Fleet) {
   job = sample.job()
   step = laying_time(1)
-  deliveries = simulate(job, fleet).loads.map(load => Delivery {
-    truck: load.truck,
-    loaded_at: load.leaves_plant / step,
-    turn: load.turn / step,
-    is_rejected: load.is_rejected,
+  run = simulate(job, fleet)
+  deliveries = List.filled_by(run.loads.size, i => Delivery {
+    truck: run.truck(i),
+    loaded_at: run.loads[i].leaves_plant / step,
+    turn: run.loads[i].turn / step,
+    is_rejected: run.loads[i].is_rejected,
   })
 
   expect deliveries == model.play(sample, fleet).deliveries

@@ -1,6 +1,6 @@
 // Draws a run, with a row for the paver and one for each truck that's used. Time goes to the right.
 import ./job { Job }
-import ./simulation { Load }
+import ./simulation { Load, Run }
 import ./units { Minutes, Ticks }
 
 const columns_per_band = 60
@@ -14,18 +14,18 @@ const legend = """
 
 type Chart { minutes_per_column: Int, columns: Int, paver: List<u8>, trucks: List<List<u8>> }
 
-pub fn draw(job: Job, loads: [Load]) -> Text {
-  require not loads.is_empty()
+pub fn draw(job: Job, run: Run) -> Text {
+  require not run.loads.is_empty()
 
-  var chart = Chart.blank(job, loads)
-  for load in loads { chart.paint_trip(job, load) }
+  var chart = Chart.blank(job, run)
+  for i, load in run.loads { chart.paint_trip(job, run.truck(i), load) }
 
   // Rejections and stops go on top, so that they show however brief they are.
   var paver_free: Ticks? = none
-  for load in loads {
+  for i, load in run.loads {
     turn = chart.column(job, load.turn)
     if load.is_rejected {
-      chart.trucks[load.truck - 1][turn] = 'X'
+      chart.trucks[run.truck(i) - 1][turn] = 'X'
       continue
     }
 
@@ -40,12 +40,12 @@ pub fn draw(job: Job, loads: [Load]) -> Text {
   chart.text()
 }
 
-fn Chart.blank(job: Job, loads: [Load]) -> Chart {
+fn Chart.blank(job: Job, run: Run) -> Chart {
   // Trucks don't overtake, so the last to leave is the last to return.
-  minutes = job.to_minutes(loads[loads.size - 1].returns, :up).to_int(:up)
+  minutes = job.to_minutes(run.loads[run.loads.size - 1].returns, :up).to_int(:up)
   minutes_per_column = round_scale(minutes.ceil_div(max_columns - 1))
   columns = minutes.ceil_div(minutes_per_column) + 1
-  truck_count = loads.map(load => load.truck).max() else panic("there's a load")
+  truck_count = min(run.fleet, run.loads.size)
   row = List.filled(columns, u8(' '))
   Chart { minutes_per_column, columns, paver: row, trucks: List.filled(truck_count, row) }
 }
@@ -68,7 +68,7 @@ fn Chart.column(self, job: Job, time: Ticks) -> Int {
     else panic("dividing can't overflow")
 }
 
-fn Chart.paint_trip(edit self, job: Job, load: Load) {
+fn Chart.paint_trip(edit self, job: Job, truck: Int, load: Load) {
   stages: [(Ticks, Ticks, u8); 5] = [
     (load.starts_loading, load.leaves_plant, 'L'),
     (load.leaves_plant, load.arrives, '>'),
@@ -77,7 +77,7 @@ fn Chart.paint_trip(edit self, job: Job, load: Load) {
     (load.leaves_paver, load.returns, '<'),
   ]
   for (start, end, mark) in stages {
-    paint(edit @trucks[load.truck - 1], @column(job, start), @column(job, end), mark)
+    paint(edit @trucks[truck - 1], @column(job, start), @column(job, end), mark)
   }
 
   paint(edit @paver, @column(job, load.turn), @column(job, load.leaves_paver), '#')

@@ -4,7 +4,7 @@ import ./simulation { simulate }
 
 fn drawing(sample: Sample, fleet: Int) -> Text {
   job = sample.job()
-  draw(job, simulate(job, fleet).loads)
+  draw(job, simulate(job, fleet))
 }
 
 fn marks_in(picture: Str, label: Str) -> Text {
