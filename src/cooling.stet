@@ -37,6 +37,16 @@ pub spec fn Cooling.gives(self, age: Int, answer: Degrees?) -> Bool {
     }
 }
 
+pub proof fn gives_one_answer(cooling: Cooling, age: Int, a: Degrees?, b: Degrees?) {
+  require age >= 0, cooling.gives(age, a), cooling.gives(age, b)
+
+  claim a == b
+
+  if cooling.readings.find_where(reading => reading.age >= age) is some(next) {
+    prove cooling.readings[next].age == age or cooling.readings[next - 1].age < age
+  }
+}
+
 // Whether this is the straight line's temperature at this age, rounded down to a hundredth.
 spec fn is_on_line(earlier: Reading, later: Reading, age: Int, temperature: Degrees) -> Bool {
   span = later.age - earlier.age

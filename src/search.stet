@@ -4,7 +4,7 @@
 // that fails says nothing about a smaller one. So every size is tried in turn, with no bisection.
 import ./job { Fleet, Job }
 import ./simulation { simulate }
-import ./tally { Tally }
+import ./tally { Tally, is_paved_without_stopping }
 
 pub type Extent = until_one_works | every_fleet
 
@@ -16,17 +16,16 @@ pub data Search {
   is_saturated: Bool,
 }
 
-pub fn try_fleet(job: Job, fleet: Fleet) -> Tally { Tally.of(job, simulate(job, fleet).loads) }
-
 pub fn search(job: Job, extent: Extent) -> Search {
   claim if result.smallest is some(fleet) {
-    fleet <= job.max_trucks
-      and try_fleet(job, fleet).works
-      and every smaller in 1..fleet { not try_fleet(job, smaller).works }
+    fleet <= job.max_trucks and is_paved_without_stopping(job, simulate(job, fleet).loads)
   }
 
-  claim if result.smallest is none {
-    every fleet in 1..=result.tallies.size { not try_fleet(job, fleet).works }
+  // No smaller fleet works, and if none was found, then none within the limit does.
+  claim every fleet in 1..=job.max_trucks {
+    if result.smallest is none or (result.smallest is some(found) and fleet < found) {
+      if simulate(job, fleet) returns run { not is_paved_without_stopping(job, run.loads) }
+    }
   }
 
   var tallies = List<Tally>(), smallest: Fleet? = none
@@ -37,6 +36,14 @@ pub fn search(job: Job, extent: Extent) -> Search {
     if tally.works and smallest is none { smallest = fleet }
     if tally.works and extent is :until_one_works { break }
     if not run.is_short_of_trucks {
+      prove every larger in fleet..=job.max_trucks {
+        if simulate(job, larger) returns other { other.loads == run.loads }
+      } by {
+        if simulate(job, larger) returns other {
+          simulation.spare_trucks_change_nothing(job, fleet, larger, run.loads, other.loads)
+        }
+      }
+
       return Search { tallies, smallest, is_saturated: fleet < job.max_trucks }
     }
   }

@@ -1,6 +1,8 @@
 import ./model { SmallJob }
 import ./sample_jobs { Sample }
 
+fn try_fleet(job: Job, fleet: Fleet) -> Tally { Tally.of(job, simulate(job, fleet).loads) }
+
 fn smallest(sample: Sample) -> Int? { search(sample.job(), :until_one_works).smallest }
 
 fn working_fleets(sample: Sample) -> List<Int> {

@@ -6,6 +6,8 @@
 //
 // Every truck takes the same time on the road, so none overtakes another. That lets each load be
 // worked out from the ones before it, with no queue of events.
+part dispatch_rule
+
 import ./job { Fleet, Job, laying_time, ticks_per_hundredth_of_a_ton }
 import ./units { Degrees, Ticks, Tons }
 
@@ -68,6 +70,8 @@ pub fn simulate(job: Job, fleet: Fleet) -> Run {
   }
 
   claim result.loads.sum(load => load.laid) <= job.total
+  claim is_whole_run(job, fleet, result.loads)
+  claim result.is_short_of_trucks == ever_waits_for_a_truck(job, fleet, result.loads)
 
   needed = job.loads_needed()
   var loads = List<Load>(), reorder_times = List<Ticks>()
@@ -84,6 +88,10 @@ pub fn simulate(job: Job, fleet: Fleet) -> Run {
 
     invariant unlaid >= 0 and loads.sum(load => load.laid) + unlaid == job.total
     invariant unlaid.units > (needed + reorder_times.size - loads.size - 1) * job.capacity.units
+    invariant is_dispatched(job, fleet, loads) and reorder_times == reorders(loads)
+    invariant is_short_of_trucks == ever_waits_for_a_truck(job, fleet, loads)
+    invariant plant_free == (loads.last()?.leaves_plant else 0)
+    invariant paver_free == (loads.last()?.leaves_paver else 0)
 
     number = loads.size
     ordered = if number < needed { 0 } else { reorder_times[number - needed] }
@@ -92,6 +100,8 @@ pub fn simulate(job: Job, fleet: Fleet) -> Run {
     if truck_ready > plant_ready { is_short_of_trucks = true }
 
     load = deliver(job, max(plant_ready, truck_ready), paver_free, unlaid)
+
+    prove comes_next(job, fleet, loads, load)
 
     // A load that's too cold without having waited isn't replaced, as the next would be no warmer.
     if load.is_rejected and load.wait() > 0 { reorder_times.push(load.turn) }
