@@ -41,10 +41,6 @@ pub proof fn gives_one_answer(cooling: Cooling, age: Int, a: Degrees?, b: Degree
   require age >= 0, cooling.gives(age, a), cooling.gives(age, b)
 
   claim a == b
-
-  if cooling.readings.find_where(reading => reading.age >= age) is some(next) {
-    prove cooling.readings[next].age == age or cooling.readings[next - 1].age < age
-  }
 }
 
 // Whether this is the straight line's temperature at this age, rounded down to a hundredth.

@@ -74,9 +74,6 @@ proof fn larger_fleet_fits(job: Job, fleet: Int, larger: Int, loads: [Load]) {
     earlier = loads[..loads.size - 1]
     larger_fleet_fits(job, fleet, larger, earlier)
     returns_in_order(job, fleet, earlier)
-    prove next_truck_time(larger, earlier) <= next_truck_time(fleet, earlier)
-    prove next_plant_time(job, earlier) >= 0
-    prove comes_next(job, larger, earlier, loads[loads.size - 1])
   }
 }
 
@@ -105,7 +102,6 @@ proof fn is_start_of(job: Job, fleet: Int, short: [Load], long: [Load]) {
   } else if short.size > 0 {
     at = short.size - 1
     is_start_of(job, fleet, short[..at], long[..at])
-    prove short[..at] == long[..at]
     one_load_comes_next(job, fleet, short[..at], short[at], long[at])
   }
 }

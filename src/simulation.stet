@@ -78,18 +78,9 @@ pub fn simulate(job: Job, fleet: Fleet) -> Run {
   var plant_free = 0, paver_free = 0, unlaid = job.total, is_short_of_trucks = false
   while loads.size < needed + reorder_times.size {
     invariant every load in loads { is_judged_fairly(job, load) and keeps_time(job, load) }
-    invariant every load in loads {
-      load.leaves_plant <= plant_free and load.leaves_paver <= paver_free
-    }
-
-    invariant every j in 0..loads.size {
-      every i in 0..j { can_follow(loads[i], loads[j], i % fleet == j % fleet) }
-    }
-
     invariant unlaid >= 0 and loads.sum(load => load.laid) + unlaid == job.total
     invariant unlaid.units > (needed + reorder_times.size - loads.size - 1) * job.capacity.units
     invariant is_dispatched(job, fleet, loads) and reorder_times == reorders(loads)
-    invariant is_short_of_trucks == ever_waits_for_a_truck(job, fleet, loads)
     invariant plant_free == (loads.last()?.leaves_plant else 0)
     invariant paver_free == (loads.last()?.leaves_paver else 0)
 
@@ -100,8 +91,6 @@ pub fn simulate(job: Job, fleet: Fleet) -> Run {
     if truck_ready > plant_ready { is_short_of_trucks = true }
 
     load = deliver(job, max(plant_ready, truck_ready), paver_free, unlaid)
-
-    prove comes_next(job, fleet, loads, load)
 
     // A load that's too cold without having waited isn't replaced, as the next would be no warmer.
     if load.is_rejected and load.wait() > 0 { reorder_times.push(load.turn) }

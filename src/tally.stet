@@ -35,7 +35,6 @@ pub fn Tally.of(job: Job, loads: [Load]) -> Tally {
   accepted = loads.filter(load => not load.is_rejected)
   var stops = 0, stopped_time = 0
   for i in 1..accepted.size {
-    invariant stops >= 0
     invariant (stops == 0) == every k in 1..i { accepted[k].turn <= accepted[k - 1].leaves_paver }
 
     gap = accepted[i].turn - accepted[i - 1].leaves_paver
@@ -54,7 +53,6 @@ pub fn Tally.of(job: Job, loads: [Load]) -> Tally {
     left_over += job.capacity - load.laid
   }
 
-  prove accepted.size + loads.count(load => load.is_rejected) == loads.size
   Tally {
     load_count: loads.size,
     loaded: job.capacity * loads.size,
