@@ -153,3 +153,39 @@ test "a reader that goes away ends the tool with 141" with scenarios {
     expect process.wait_for_exit(1m) == 141
   })
 }
+
+test "numbers near the edge of an Int are either refused or reported, with no overflow" {
+  times = ["0", "0.01", "1e9", "3e16", "9.2e16"]
+  (total, capacity) = each(("0.03", "0.01"), ("1", "1.5e13"), ("1.5e13", "5e12"), ("9e16", "9e16"))
+  rate = each("0.01", "150", "9.2e16")
+  for loading in times {
+    for haul in times {
+      for back in times {
+        text = """
+          total tons: {total}
+          truck tons: {capacity}
+          paver tons per hour: {rate}
+          loading minutes: {loading}
+          haul minutes: {haul}
+          return minutes: {back}
+          max trucks: 9e16
+          laying temperature: 0
+          after 0 minutes: 9e16
+          after {if haul == "0" { "0.01" } else { haul }} minutes: 0
+          """
+        job = job_file.parse(text) catch mistake {
+          expect mistake.message.contains("too large")
+          continue
+        }
+
+        found = search.search(job, :every_fleet)
+        expect report.load_list(job, simulate(job, 1)).size > 0
+        expect report.verdict(job, found).size > 0 and report.comparison(job, found).size > 0
+        for fleet in 1..=found.tallies.size {
+          expect report.account(job, fleet, found.tallies[fleet - 1]).contains("Loaded")
+          expect timeline.draw(job, simulate(job, fleet)).starts_with("Timeline")
+        }
+      }
+    }
+  }
+}
