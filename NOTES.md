@@ -19,3 +19,21 @@
 5. If I'm told that no fleet works, none within my limit does, and I'm told why.
 6. The schedule could really be driven: no truck is in two places, and the plant and the paver
    each serve one truck at a time.
+
+## Other rules that a user would notice
+- Ties go the planner's way: a load at exactly the laying temperature is laid, and a truck that
+  arrives just as the paver is free causes no stop. Any later is a stop, however brief.
+- Only the temperature at a load's turn counts, and not how it cools while it's being laid.
+- Mix that's too cold on arrival isn't ordered again, since the next load would be no warmer. The
+  job's loads are all sent once, and all rejected.
+- If no fleet works, the report lists every reason, and shows the fleet that stops the paver for
+  the least time, or the smallest of those that tie.
+- The search ends before the limit once the plant never waits for a truck, and says that larger
+  fleets do the same.
+- Times are printed to the nearest hundredth of a minute, but stopped time is rounded up, so a stop
+  never shows as 0. Temperatures are rounded down.
+- The timeline is scaled to at most three bands of 60 columns. A short stage may not show in it,
+  but a stop or a rejection always marks its column.
+- A job has no size limit, except that one whose times or tons would overflow 64 bits is refused.
+  Time and memory grow with the number of loads.
+- `--trucks` changes neither the answer nor the exit code.
