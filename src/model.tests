@@ -1,6 +1,9 @@
-// A slow, plain version of the simulation, which shares no code with the real one. It moves a
-// clock one step at a time, and trucks from place to place. In a step, the paver lays one ton.
-import ./sample_jobs { Sample }
+// A slow, plain version of the simulation, which shares no code with the real one. It moves trucks
+// from place to place, and a clock from each moment at which one is due to the next. Its minutes
+// and degrees are exact fractions.
+import ./fraction { Fraction, exact }
+import ./sample_jobs { Plan, Sample }
+import ./units { Tons }
 
 type Total = Int where 1 <= it <= 70
 type Capacity = Int where 1 <= it <= 9
@@ -22,7 +25,7 @@ pub data SmallJob {
   max_trucks: SmallFleet,
 }
 
-pub fn SmallJob.sample(self) -> Sample {
+pub fn SmallJob.plan(self) -> Plan {
   Sample {
     total: @total,
     capacity: @capacity,
@@ -33,66 +36,98 @@ pub fn SmallJob.sample(self) -> Sample {
     max_trucks: @max_trucks,
     hot_minutes: @haul + @hot_after_haul,
     table_minutes: max(@haul + @table_after_haul, 1),
-  }
+  }.plan()
 }
 
-// What happened to a load, with its times in steps.
-pub data Delivery { truck: Int, loaded_at: Int, turn: Int, is_rejected: Bool }
+// What happened to a load.
+pub data Delivery {
+  truck: Int,
+  loaded_at: Fraction,
+  arrives: Fraction,
+  turn: Fraction,
+  leaves: Fraction,
+  degrees: Fraction?,
+  is_rejected: Bool,
+  laid: Tons,
+}
 
 pub data Story {
   deliveries: List<Delivery> = [],
-  loaded: Int = 0,
-  laid: Int = 0,
-  rejected: Int = 0,
-  left_over: Int = 0,
+  loaded: Tons = 0,
+  laid: Tons = 0,
+  rejected: Tons = 0,
+  left_over: Tons = 0,
   stops: Int = 0,
-  stopped_steps: Int = 0,
-  finish: Int? = none,
+  stopped_minutes: Fraction = Fraction(0),
+  longest_wait: Fraction = Fraction(0),
+  start: Fraction? = none,
+  finish: Fraction? = none,
+  works: Bool = false,
 }
 
-// `since` is when the truck's present stage began.
-type Truck { number: Int, tons: Int = 0, since: Int = 0, loaded_at: Int = 0 }
+// `due` is when the truck's present stage ends. In the queue, it's when the truck arrived.
+type Truck {
+  number: Int,
+  tons: Tons = 0,
+  due: Fraction = Fraction(0),
+  loaded_at: Fraction = Fraction(0),
+}
 
 type Site {
-  sample: Sample,
-  now: Int = 0,
+  plan: Plan,
+  now: Fraction = Fraction(0),
   yard: List<Truck>,
   bay: List<Truck> = [],
   road_out: List<Truck> = [],
   queue: List<Truck> = [],
   paver: List<Truck> = [],
   road_back: List<Truck> = [],
-  given_up_tons: Int = 0,
+  given_up_tons: Tons = 0,
   story: Story = Story {},
 }
 
-fn Site.steps(self, minutes: Int) -> Int { minutes * @sample.tons_per_hour / 60 }
-
-fn Site.is_due(self, place: [Truck], minutes: Int) -> Bool {
-  place.first() is some(truck) and @now - truck.since == @steps(minutes)
+pub fn minutes_to_lay(plan: Plan, tons: Tons) -> Fraction {
+  exact(tons).over(exact(plan.tons_per_hour)).times(Fraction(60))
 }
+
+pub fn degrees_after(plan: Plan, age: Fraction) -> Fraction? {
+  at = try plan.cooling.find_last_where(row => not age.is_below(exact(row.minutes)))
+  row = plan.cooling[at]
+  if age == exact(row.minutes) { return exact(row.degrees) }
+
+  next = try plan.cooling.get(at + 1)
+  slope = exact(row.degrees - next.degrees).over(exact(next.minutes - row.minutes))
+  exact(row.degrees).minus(slope.times(age.minus(exact(row.minutes))))
+}
+
+fn Site.is_due(self, place: [Truck]) -> Bool { place.first()?.due == @now }
 
 fn Site.is_mix_wanted(self) -> Bool {
   on_its_way = (@bay + @road_out + @queue + @paver).sum(truck => truck.tons)
-  @story.laid + on_its_way + @given_up_tons < @sample.total
+  @story.laid + on_its_way + @given_up_tons < @plan.total
 }
 
 // Moves one truck, and returns false if none can move at this moment.
 fn Site.move_a_truck(edit self) -> Bool {
-  if @is_due(@bay, @sample.loading) {
-    @road_out.push(Truck { ..@bay.remove(0), since: @now, loaded_at: @now })
-  } else if @is_due(@road_out, @sample.haul) {
-    @queue.push(Truck { ..@road_out.remove(0), since: @now })
-  } else if @paver.first() is some(truck) and (truck.tons == 0 or @story.laid == @sample.total) {
-    @story.left_over += truck.tons
-    @road_back.push(Truck { number: @paver.remove(0).number, since: @now })
+  if @is_due(@bay) {
+    @road_out.push(Truck { ..@bay.remove(0), due: @now.plus(exact(@plan.haul)), loaded_at: @now })
+  } else if @is_due(@road_out) {
+    @queue.push(@road_out.remove(0))
+  } else if @is_due(@paver) {
+    truck = @paver.remove(0)
+    laid = min(truck.tons, @plan.total - @story.laid)
+    @story.laid += laid
+    @story.left_over += truck.tons - laid
+    @story.finish = @now
+    @send_back(truck)
   } else if @paver.is_empty() and not @queue.is_empty() {
     @take_turn(@queue.remove(0))
-  } else if @is_due(@road_back, @sample.back) {
+  } else if @is_due(@road_back) {
     @yard.push(@road_back.remove(0))
   } else if @bay.is_empty() and not @yard.is_empty() and @is_mix_wanted() {
-    @bay.push(Truck { number: @yard.remove(0).number, tons: @sample.capacity, since: @now })
-    @story.loaded += @sample.capacity
+    due = @now.plus(exact(@plan.loading))
+    @bay.push(Truck { number: @yard.remove(0).number, tons: @plan.capacity, due })
+    @story.loaded += @plan.capacity
   } else {
     return false
   }
@@ -100,69 +135,98 @@ fn Site.move_a_truck(edit self) -> Bool {
   true
 }
 
+fn Site.send_back(edit self, truck: Truck) {
+  @road_back.push(Truck { number: truck.number, due: @now.plus(exact(@plan.back)) })
+}
+
 fn Site.take_turn(edit self, truck: Truck) {
-  age = @now - truck.loaded_at
-  is_rejected = age > @steps(@sample.hot_minutes) or age > @steps(@sample.table_minutes)
+  wait = @now.minus(truck.due)
+  if @story.longest_wait.is_below(wait) { @story.longest_wait = wait }
+
+  degrees = degrees_after(@plan, @now.minus(truck.loaded_at))
+  is_rejected = degrees.map(known => known.is_below(exact(@plan.laying_temperature))) else true
+  laid: Tons = if is_rejected { 0 } else { min(truck.tons, @plan.total - @story.laid) }
+  leaves = @now.plus(minutes_to_lay(@plan, laid))
   @story.deliveries.push(Delivery {
     truck: truck.number,
     loaded_at: truck.loaded_at,
+    arrives: truck.due,
     turn: @now,
+    leaves,
+    degrees,
     is_rejected,
+    laid,
   })
 
   if not is_rejected {
-    @paver.push(truck)
+    @story.start = @story.start else @now
+    @paver.push(Truck { ..truck, due: leaves })
     return
   }
 
   @story.rejected += truck.tons
-  if truck.since == @now { @given_up_tons += truck.tons }
-  @road_back.push(Truck { number: truck.number, since: @now })
+  if truck.due == @now { @given_up_tons += truck.tons }
+  @send_back(truck)
 }
 
-pub fn play(sample: Sample, fleet: Int) -> Story {
-  var site = Site { sample, yard: List.filled_by(fleet, i => Truck { number: i + 1 }) }
+// Returns none if no truck is busy.
+fn Site.next_moment(self) -> Fraction? {
+  var soonest: Fraction? = none
+  for truck in @bay + @road_out + @paver + @road_back {
+    if truck.due.is_below(soonest else truck.due) or soonest is none { soonest = truck.due }
+  }
+
+  soonest
+}
+
+pub fn play(plan: Plan, fleet: Int) -> Story {
+  var site = Site { plan, yard: List.filled_by(fleet, i => Truck { number: i + 1 }) }
   var was_laying = false
   loop {
     while site.move_a_truck() {}
-    if site.yard.size == fleet { return site.story }
+    next = site.next_moment() else break
 
     is_laying = not site.paver.is_empty()
-    if is_laying {
-      site.paver[0].tons -= 1
-      site.story.laid += 1
-      site.story.finish = site.now + 1
-    } else if 0 < site.story.laid < sample.total {
-      site.story.stopped_steps += 1
+    if not is_laying and 0 < site.story.laid < plan.total {
+      site.story.stopped_minutes = site.story.stopped_minutes.plus(next.minus(site.now))
       if was_laying { site.story.stops += 1 }
     }
 
     was_laying = is_laying
-    site.now += 1
+    site.now = next
   }
+
+  Story { ..site.story, works: site.story.laid == plan.total and site.story.stops == 0 }
+}
+
+// The length of some of the real simulation's ticks, to compare with the model's minutes.
+pub fn in_minutes(plan: Plan, ticks: Int) -> Fraction {
+  Fraction(ticks, 100 * plan.tons_per_hour.units)
 }
 
 // Jobs that are long enough for trucks to come round again, and for queues to spoil loads.
-pub fn busy_jobs() -> List<Sample> {
-  var samples = List<Sample>()
+pub fn busy_jobs() -> List<Plan> {
+  var plans = List<Plan>()
   for total in [18, 41] {
     for loading in [0, 1, 3, 4] {
       for back in [0, 2, 7] {
         for hot_minutes in [4, 5, 7, 9, 14] {
-          samples.push(Sample {
-            total,
-            capacity: 3,
-            tons_per_hour: 60,
-            loading,
-            haul: 4,
-            back,
-            max_trucks: 9,
-            hot_minutes,
-          })
+          plans.push(
+            Sample {
+              total,
+              capacity: 3,
+              tons_per_hour: 60,
+              loading,
+              haul: 4,
+              back,
+              max_trucks: 9,
+              hot_minutes,
+            }.plan()
+          )
         }
       }
     }
   }
 
-  samples
+  plans
 }

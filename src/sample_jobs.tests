@@ -1,8 +1,48 @@
-// Jobs for the tests, in whole minutes and whole tons.
+// Jobs for the tests.
 import ./job { Job }
 import ./job_file
+import ./units { Degrees, Minutes, Tons, TonsPerHour }
 
-// The mix starts at 150 degrees, and loses one each minute until the table ends.
+pub data Row { minutes: Minutes, degrees: Degrees }
+
+// A job as a planner writes it.
+pub data Plan {
+  total: Tons,
+  capacity: Tons,
+  tons_per_hour: TonsPerHour,
+  loading: Minutes,
+  haul: Minutes,
+  back: Minutes,
+  max_trucks: Int,
+  laying_temperature: Degrees,
+  cooling: List<Row>,
+}
+
+pub fn Plan.text(self) -> Text {
+  settings = """
+    total tons: {@total}
+    truck tons: {@capacity}
+    paver tons per hour: {@tons_per_hour}
+    loading minutes: {@loading}
+    haul minutes: {@haul}
+    return minutes: {@back}
+    max trucks: {@max_trucks}
+    laying temperature: {@laying_temperature}
+    """
+  settings + @cooling.map(row => "\nafter {row.minutes} minutes: {row.degrees}").join("")
+}
+
+pub fn Plan.job(self) -> Job {
+  job_file.parse(@text()) catch e { panic("{e.message}") }
+}
+
+pub fn Plan.without_cooling(self) -> Plan {
+  degrees = @laying_temperature
+  Plan { ..self, cooling: [Row { minutes: 0, degrees }, Row { minutes: 100_000, degrees }] }
+}
+
+// A job in whole minutes and whole tons. The mix starts at 150 degrees, and loses one each minute
+// until the table ends.
 pub data Sample {
   total: Int = 100,
   capacity: Int = 20,
@@ -15,21 +55,23 @@ pub data Sample {
   table_minutes: Int = 100,
 }
 
-pub fn Sample.text(self) -> Text {
-  """
-    total tons: {@total}
-    truck tons: {@capacity}
-    paver tons per hour: {@tons_per_hour}
-    loading minutes: {@loading}
-    haul minutes: {@haul}
-    return minutes: {@back}
-    max trucks: {@max_trucks}
-    laying temperature: {150 - @hot_minutes}
-    after 0 minutes: 150
-    after {@table_minutes} minutes: {150 - @table_minutes}
-    """
+pub fn Sample.plan(self) -> Plan {
+  Plan {
+    total: Tons(@total),
+    capacity: Tons(@capacity),
+    tons_per_hour: TonsPerHour(@tons_per_hour),
+    loading: Minutes(@loading),
+    haul: Minutes(@haul),
+    back: Minutes(@back),
+    max_trucks: @max_trucks,
+    laying_temperature: Degrees(150 - @hot_minutes),
+    cooling: [
+      Row { minutes: 0, degrees: 150 },
+      Row { minutes: Minutes(@table_minutes), degrees: Degrees(150 - @table_minutes) },
+    ],
+  }
 }
 
-pub fn Sample.job(self) -> Job {
-  job_file.parse(@text()) catch e { panic("{e.message}") }
-}
+pub fn Sample.text(self) -> Text { @plan().text() }
+
+pub fn Sample.job(self) -> Job { @plan().job() }

@@ -1,5 +1,5 @@
 import ./model { SmallJob }
-import ./sample_jobs { Sample }
+import ./sample_jobs { Plan, Sample }
 
 fn try_fleet(job: Job, fleet: Fleet) -> Tally { Tally.of(job, simulate(job, fleet).loads) }
 
@@ -25,7 +25,7 @@ test "a fleet can work though the sizes on both sides of it fail" {
   found = search(sample.job(), :every_fleet)
   expect found.tallies.size == 10 and found.is_saturated
   expect smallest(Sample { ..sample, max_trucks: each(5..=11) }) == 5
-  expect_same_as_model(sample)
+  expect_same_as_model(sample.plan())
 }
 
 test "the limit itself is tried, and nothing above it" {
@@ -44,24 +44,23 @@ test "a huge limit ends once more trucks would stand idle" {
 }
 
 // The model tries every fleet up to the limit, with no shortcut.
-fn expect_same_as_model(sample: Sample) {
+fn expect_same_as_model(plan: Plan) {
   var expected: Int? = none
-  for fleet in reverse 1..=sample.max_trucks {
-    story = model.play(sample, fleet)
-    if story.laid == sample.total and story.stops == 0 { expected = fleet }
+  for fleet in reverse 1..=plan.max_trucks {
+    if model.play(plan, fleet).works { expected = fleet }
   }
 
-  job = sample.job()
+  job = plan.job()
   found = search(job, :every_fleet)
-  expect smallest(sample) == expected and found.smallest == expected
-  expect found.is_saturated == (found.tallies.size < sample.max_trucks)
-  for fleet in 1..=sample.max_trucks {
+  expect search(job, :until_one_works).smallest == expected and found.smallest == expected
+  expect found.is_saturated == (found.tallies.size < plan.max_trucks)
+  for fleet in 1..=plan.max_trucks {
     expect try_fleet(job, fleet) == found.tallies[min(fleet, found.tallies.size) - 1]
   }
 }
 
-test "any small job gets the model's answer" (job: SmallJob) { expect_same_as_model(job.sample()) }
+test "any small job gets the model's answer" (job: SmallJob) { expect_same_as_model(job.plan()) }
 
 test "busy jobs get the model's answer" {
-  for sample in model.busy_jobs() { expect_same_as_model(sample) }
+  for plan in model.busy_jobs() { expect_same_as_model(plan) }
 }

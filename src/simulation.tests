@@ -1,5 +1,5 @@
-import ./model { Delivery, SmallFleet, SmallJob }
-import ./sample_jobs { Sample }
+import ./model { Delivery, SmallFleet, SmallJob, in_minutes }
+import ./sample_jobs { Plan, Sample }
 
 // Each load as (truck, starts loading, turn, tons laid), with the times in minutes.
 fn outline(sample: Sample, fleet: Fleet) -> List<(Int, Int, Int, Int)> {
@@ -41,26 +41,32 @@ test "a truck that's just in time isn't late by rounding" {
   for i in 4..loads.size { expect loads[i].arrives == loads[i - 1].leaves_paver }
 }
 
-fn expect_same_as_model(sample: Sample, fleet: Fleet) {
-  job = sample.job()
-  step = laying_time(1)
-  run = simulate(job, fleet)
-  deliveries = List.filled_by(run.loads.size, i => Delivery {
-    truck: run.truck(i),
-    loaded_at: run.loads[i].leaves_plant / step,
-    turn: run.loads[i].turn / step,
-    is_rejected: run.loads[i].is_rejected,
-  })
-
-  expect deliveries == model.play(sample, fleet).deliveries
+fn expect_same_as_model(plan: Plan, fleet: Fleet) {
+  run = simulate(plan.job(), fleet)
+  deliveries = model.play(plan, fleet).deliveries
+  expect run.loads.size == deliveries.size
+  for i, load in run.loads {
+    expected = deliveries[i]
+    expect load.temperature?.units == expected.degrees.map(degrees => degrees.hundredths_below())
+    expect expected == Delivery {
+      truck: run.truck(i),
+      loaded_at: in_minutes(plan, load.leaves_plant),
+      arrives: in_minutes(plan, load.arrives),
+      turn: in_minutes(plan, load.turn),
+      leaves: in_minutes(plan, load.leaves_paver),
+      degrees: expected.degrees,
+      is_rejected: load.is_rejected,
+      laid: load.laid,
+    }
+  }
 }
 
 test "any small job runs as it does in the model" (job: SmallJob, fleet: SmallFleet) {
-  expect_same_as_model(job.sample(), fleet)
+  expect_same_as_model(job.plan(), fleet)
 }
 
 test "busy jobs run as they do in the model" {
-  for sample in model.busy_jobs() {
-    for fleet in 1..=sample.max_trucks { expect_same_as_model(sample, fleet) }
+  for plan in model.busy_jobs() {
+    for fleet in 1..=plan.max_trucks { expect_same_as_model(plan, fleet) }
   }
 }

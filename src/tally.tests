@@ -1,6 +1,6 @@
 import ./job { laying_time }
-import ./model { SmallFleet, SmallJob }
-import ./sample_jobs { Sample }
+import ./model { SmallFleet, SmallJob, in_minutes }
+import ./sample_jobs { Plan, Sample }
 import ./simulation { simulate }
 
 fn tally_of(sample: Sample, fleet: Int) -> Tally {
@@ -32,27 +32,31 @@ test "a paver that never starts has no stops, but doesn't work" {
   expect not tally.works
 }
 
-fn expect_same_as_model(sample: Sample, fleet: Int) {
-  tally = tally_of(sample, fleet)
-  story = model.play(sample, fleet)
-  step = laying_time(1)
+fn expect_same_as_model(plan: Plan, fleet: Int) {
+  job = plan.job()
+  tally = Tally.of(job, simulate(job, fleet).loads)
+  story = model.play(plan, fleet)
   expect [tally.loaded, tally.laid, tally.rejected, tally.left_over]
-    == [Tons(story.loaded), Tons(story.laid), Tons(story.rejected), Tons(story.left_over)]
-  expect tally.stops == story.stops and tally.stopped_time == story.stopped_steps * step
-  expect tally.finish == story.finish.map(steps => steps * step)
+    == [story.loaded, story.laid, story.rejected, story.left_over]
+  expect tally.stops == story.stops and tally.works == story.works
+  expect in_minutes(plan, tally.stopped_time) == story.stopped_minutes
+  expect in_minutes(plan, tally.longest_wait) == story.longest_wait
+  expect tally.start.map(start => in_minutes(plan, start)) == story.start
+  expect tally.finish.map(finish => in_minutes(plan, finish)) == story.finish
+  expect tally.loads_past_table == story.deliveries.count(delivery => delivery.degrees is none)
 
   // From its start to its finish, the paver is either laying or counted as stopped.
   if tally.start is some(start) and tally.finish is some(finish) {
-    expect finish - start == story.laid * step + tally.stopped_time
+    expect finish - start == laying_time(story.laid) + tally.stopped_time
   }
 }
 
 test "any small job adds up as it does in the model" (job: SmallJob, fleet: SmallFleet) {
-  expect_same_as_model(job.sample(), fleet)
+  expect_same_as_model(job.plan(), fleet)
 }
 
 test "busy jobs add up as they do in the model" {
-  for sample in model.busy_jobs() {
-    for fleet in 1..=sample.max_trucks { expect_same_as_model(sample, fleet) }
+  for plan in model.busy_jobs() {
+    for fleet in 1..=plan.max_trucks { expect_same_as_model(plan, fleet) }
   }
 }
