@@ -1,3 +1,4 @@
+import ./drawn_jobs { draw_plan, realistic_jobs }
 import ./model { SmallJob }
 import ./sample_jobs { Plan, Sample }
 
@@ -45,4 +46,10 @@ test "busy jobs' obstacles are real" {
     expect_true_obstacles(plan)
     expect_true_obstacles(Plan { ..plan, max_trucks: 3 })
   }
+}
+
+test "any realistic job's obstacles are real" (seed: u64) { expect_true_obstacles(draw_plan(seed)) }
+
+test "realistic jobs' obstacles are real" {
+  for plan in realistic_jobs() { expect_true_obstacles(plan) }
 }

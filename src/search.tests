@@ -1,3 +1,4 @@
+import ./drawn_jobs { draw_plan, realistic_jobs }
 import ./model { SmallJob }
 import ./sample_jobs { Plan, Sample }
 
@@ -63,4 +64,12 @@ test "any small job gets the model's answer" (job: SmallJob) { expect_same_as_mo
 
 test "busy jobs get the model's answer" {
   for plan in model.busy_jobs() { expect_same_as_model(plan) }
+}
+
+test "any realistic job gets the model's answer" (seed: u64) {
+  expect_same_as_model(draw_plan(seed))
+}
+
+test "realistic jobs get the model's answer" {
+  for plan in realistic_jobs() { expect_same_as_model(plan) }
 }

@@ -1,3 +1,4 @@
+import ./drawn_jobs { draw_plan, realistic_jobs }
 import ./model { Delivery, SmallFleet, SmallJob, in_minutes }
 import ./sample_jobs { Plan, Sample }
 
@@ -67,6 +68,16 @@ test "any small job runs as it does in the model" (job: SmallJob, fleet: SmallFl
 
 test "busy jobs run as they do in the model" {
   for plan in model.busy_jobs() {
+    for fleet in 1..=plan.max_trucks { expect_same_as_model(plan, fleet) }
+  }
+}
+
+test "any realistic job runs as it does in the model" (seed: u64, fleet: SmallFleet) {
+  expect_same_as_model(draw_plan(seed), fleet)
+}
+
+test "realistic jobs run as they do in the model" {
+  for plan in realistic_jobs() {
     for fleet in 1..=plan.max_trucks { expect_same_as_model(plan, fleet) }
   }
 }

@@ -1,4 +1,5 @@
 import ./job { laying_time }
+import ./drawn_jobs { draw_plan, realistic_jobs }
 import ./model { SmallFleet, SmallJob, in_minutes }
 import ./sample_jobs { Plan, Sample }
 import ./simulation { simulate }
@@ -57,6 +58,16 @@ test "any small job adds up as it does in the model" (job: SmallJob, fleet: Smal
 
 test "busy jobs add up as they do in the model" {
   for plan in model.busy_jobs() {
+    for fleet in 1..=plan.max_trucks { expect_same_as_model(plan, fleet) }
+  }
+}
+
+test "any realistic job adds up as it does in the model" (seed: u64, fleet: SmallFleet) {
+  expect_same_as_model(draw_plan(seed), fleet)
+}
+
+test "realistic jobs add up as they do in the model" {
+  for plan in realistic_jobs() {
     for fleet in 1..=plan.max_trucks { expect_same_as_model(plan, fleet) }
   }
 }
