@@ -1,6 +1,9 @@
 // These tests run the real main on a simulated machine.
 import server/scenarios { CommandResult, run_command, start_command }
-import ./sample_jobs { Sample }
+import ./drawn_jobs { draw_plan, realistic_jobs }
+import ./model { SmallFleet }
+import ./model_report { squeezed }
+import ./sample_jobs { Plan, Sample }
 
 fn with_tool(scene: fn()) {
   scenarios.run(main, autostart: false, files: [("job", Sample { total: 90 }.text())], scene)
@@ -13,7 +16,7 @@ fn run_sample(sample: Sample, options: Str = "") -> CommandResult {
 // The report's first paragraph, on one line.
 fn verdict_of(sample: Sample) -> Text {
   (verdict, _) = run_sample(sample).stdout.cut_text("\n\n")
-  verdict.words().map(word => Text(word)).join(" ")
+  squeezed(verdict)
 }
 
 test "the whole report for a job that works" with scenarios {
@@ -188,4 +191,47 @@ test "numbers near the edge of an Int are either refused or reported, with no ov
       }
     }
   }
+}
+
+// Holds every figure that's printed against the model, which tries each fleet up to the limit.
+fn expect_the_models_report(plan: Plan, chosen: Int?) {
+  stories = List.filled_by(plan.max_trucks, i => model.play(plan, i + 1))
+  best = model_report.best_fleet(stories)
+  fleet = chosen else best
+  story = model.play(plan, fleet)
+  options = chosen.map(trucks => "--trucks {trucks}") else ""
+  ran = run_command("- --all --loads {options}", input: plan.text())
+  printed = squeezed(ran.stdout)
+
+  expect ran.exit_code == if stories[best - 1].works { 0 } else { 1 }
+  expect printed.starts_with(model_report.headline(plan, best, stories[best - 1]))
+  expect printed.contains(" But ") == (stories[best - 1].works and stories[best - 1].rejected > 0)
+  expect printed.contains("least time with {best.with_noun("truck")}.")
+    == (stories[best - 1].stops > 0)
+  expect printed.contains("Note:") == model_report.needs_a_longer_table(plan, stories + [story])
+  expect printed.contains("{model_report.account(fleet, story)} Timeline")
+  expect printed.ends_with(model_report.load_list(plan, story))
+
+  (_, some(comparison)) = ran.stdout.cut_text("(min)\n") else panic("there's no comparison")
+  lines = comparison.cut_text("\n\n").0.lines().map(line => squeezed(line))
+  rows = lines.filter(line => not line.starts_with("Any"))
+  for i, expected in stories {
+    at = min(i, rows.size - 1)
+    expect rows[at] == "{at + 1} {model_report.row(expected)}"
+  }
+
+  expect rows.size <= plan.max_trucks
+  expect lines.has("Any larger fleet does just the same as {rows.size.with_noun("truck")}.")
+    == (rows.size < plan.max_trucks)
+}
+
+test "any realistic job's report has the model's figures" (seed: u64, chosen: SmallFleet?)
+    with scenarios {
+  with_tool(() => expect_the_models_report(draw_plan(seed), chosen))
+}
+
+test "realistic jobs' reports have the model's figures" with scenarios {
+  with_tool(() => {
+    for plan in realistic_jobs() { expect_the_models_report(plan, none) }
+  })
 }

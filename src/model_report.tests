@@ -1,0 +1,92 @@
+// What the report has to say, by the model alone. Spacing is left to the tests of whole reports, so
+// these texts have one space between words.
+import ./fraction { Fraction, exact }
+import ./model { Story }
+import ./sample_jobs { Plan }
+
+type Number = Decimal(2)
+
+pub fn squeezed(text: Str) -> Text { text.words().map(word => Text(word)).join(" ") }
+
+fn figure(hundredths: Int) -> Text { Number.units(hundredths).text().with_commas() }
+
+fn nearest(minutes: Fraction) -> Text { figure(minutes.nearest_hundredths()) }
+
+fn short(hundredths: Int) -> Text { figure(hundredths).trim_suffix("0").trim_suffix(".0") }
+
+fn outcome(story: Story) -> Text {
+  match story.stops {
+    0 => if story.laid == 0 { "never starts" } else { "keeps moving" }
+    1 => "stops once"
+    else => "stops {story.stops} times"
+  }
+}
+
+// The smallest fleet that works, or else the smallest of those that stop for the least time.
+pub fn best_fleet(stories: [Story]) -> Int {
+  if stories.find_where(story => story.works) is some(index) { return index + 1 }
+
+  var best = 0
+  for i, story in stories {
+    if story.stopped_minutes.is_below(stories[best].stopped_minutes) { best = i }
+  }
+
+  best + 1
+}
+
+pub fn headline(plan: Plan, fleet: Int, best: Story) -> Text {
+  if not best.works {
+    return "No fleet within the limit of {plan.max_trucks.with_noun("truck")} "
+  }
+
+  answer = "The smallest fleet that keeps the paver moving is {fleet.with_noun("truck")}."
+  if best.rejected == 0 { answer } else { "{answer} But {short(best.rejected.units)} tons cool" }
+}
+
+// A fleet's row in the comparison, after its number.
+pub fn row(story: Story) -> Text {
+  stopped = figure(story.stopped_minutes.hundredths_above())
+  finish = story.finish.map(minutes => nearest(minutes)) else "-"
+  "{outcome(story)} {stopped} {figure(story.rejected.units)} {nearest(story.longest_wait)} {finish}"
+}
+
+pub fn account(fleet: Int, story: Story) -> Text {
+  var text = "With {fleet.with_noun("truck")}, the paver {outcome(story)}"
+  if story.stops > 0 {
+    stopped = story.stopped_minutes.hundredths_above()
+    text += ", for {short(stopped)} {if stopped == 100 { "minute" } else { "minutes" }} in all"
+  }
+
+  if story.start is some(start) and story.finish is some(finish) {
+    text += ". It starts at minute {short(start.nearest_hundredths())}"
+    text += " and finishes at minute {short(finish.nearest_hundredths())}"
+  }
+
+  text += ". Laid {figure(story.laid.units)} tons Rejected {figure(story.rejected.units)} tons"
+  text += " Left over {figure(story.left_over.units)} tons Loaded {figure(story.loaded.units)} tons"
+  "{text}, in {story.deliveries.size.with_noun("load")}"
+}
+
+pub fn load_list(plan: Plan, story: Story) -> Text {
+  var text = "Load Truck Loaded Arrives Turn Leaves Back Degrees Tons laid"
+  for i, load in story.deliveries {
+    times = [
+      load.loaded_at,
+      load.arrives,
+      load.turn,
+      load.leaves,
+      load.leaves.plus(exact(plan.back)),
+    ]
+    degrees = load.degrees.map(known => figure(known.hundredths_below())) else "unknown"
+    laid: Text = if load.is_rejected { "rejected" } else { figure(load.laid.units) }
+    text += " {i + 1} {load.truck} {times.map(time => nearest(time)).join(" ")} {degrees} {laid}"
+  }
+
+  text
+}
+
+// Whether a load was rejected that a longer table might have saved.
+pub fn needs_a_longer_table(plan: Plan, stories: [Story]) -> Bool {
+  plan.cooling.all(reading => reading.degrees >= plan.laying_temperature)
+    and stories.any(story => story.rejected > 0)
+}
