@@ -23,7 +23,8 @@ pub data Job {
   cooling: Cooling,
 }
   where total > 0 and capacity > 0 and paver_rate > 0,
-    loading_time >= 0 and haul_time >= 0 and return_time >= 0
+    loading_time >= 0 and haul_time >= 0 and return_time >= 0,
+    is_countable(total, capacity, loading_time, haul_time, return_time)
 
 // Returns none if there are too many ticks to count.
 pub fn to_ticks(minutes: Minutes, paver_rate: TonsPerHour) -> Ticks? {
@@ -45,14 +46,31 @@ pub fn Job.loads_needed(self) -> Int {
 
 // How long a truck takes to load, drive out, unload and return, if it never waits.
 pub fn Job.round_trip(self) -> Ticks {
+  claim never panics
+
   @loading_time + @haul_time + laying_time(@capacity) + @return_time
 }
 
-// Whether the times and tons of every fleet's run fit in an Int. No run is longer than one truck
-// would take, and for each load that's laid, fewer than `loads_needed` are rejected.
-pub fn Job.is_countable(self) -> Bool {
-  loads = i128(@loads_needed())
+// Whether the times and tons of every fleet's run fit in an Int. If a job needs n loads, a run
+// takes at most n round trips and n * n loads.
+pub fn is_countable(
+  total: Tons,
+  capacity: Tons,
+  loading_time: Ticks,
+  haul_time: Ticks,
+  return_time: Ticks,
+) -> Bool {
+  require total > 0 and capacity > 0
+
+  claim never panics
+
+  loads = i128(total.units.ceil_div(capacity.units))
   round_trip =
-    i128(@capacity.units) * ticks_per_hundredth_of_a_ton + @loading_time + @haul_time + @return_time
-  round_trip <= Int.max_value() / loads and loads * @capacity.units <= Int.max_value() / loads
+    i128(capacity.units) * ticks_per_hundredth_of_a_ton + loading_time + haul_time + return_time
+  round_trip <= Int.max_value() / loads and loads * capacity.units <= Int.max_value() / loads
+}
+
+pub proof fn counts_fit(job: Job) {
+  claim job.loads_needed() * job.round_trip() <= Int.max_value()
+  claim job.loads_needed() * job.loads_needed() * job.capacity.units <= Int.max_value()
 }

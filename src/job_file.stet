@@ -1,6 +1,6 @@
 // Reads a job file, whose lines are `name: number`, in any order. A `#` starts a comment.
 import ./cooling { Cooling, Reading }
-import ./job { Fleet, Job, to_ticks }
+import ./job { Fleet, Job, is_countable, to_ticks }
 import ./units { Degrees, Minutes, Ticks, Tons, TonsPerHour }
 
 // A mistake in the file. It has no line if it's about the file as a whole.
@@ -31,6 +31,9 @@ type Entries { settings: Map<Setting, Entry> = Map(), cooling: List<CoolingRow> 
 const too_large = "the job's numbers are too large to simulate exactly"
 
 pub fn parse(text: Str) -> Job {
+  claim never panics
+  claim terminates
+
   var entries = Entries {}
   for index, line in text.lines() {
     (content, _) = line.cut('#')
@@ -80,20 +83,28 @@ fn Entries.job(self) -> Job {
   }
 
   paver_rate = TonsPerHour.units(@positive_hundredths(:paver_rate))
-  job = Job {
-    total: Tons.units(@positive_hundredths(:total)),
-    capacity: Tons.units(@positive_hundredths(:capacity)),
-    paver_rate,
-    loading_time: @given(:loading_time).ticks(paver_rate),
-    haul_time: @given(:haul_time).ticks(paver_rate),
-    return_time: @given(:return_time).ticks(paver_rate),
-    max_trucks: @given(:max_trucks).fleet(),
-    laying_temperature: @given(:laying_temperature).degrees(),
-    cooling: @cooling_table(paver_rate),
+  total = Tons.units(@positive_hundredths(:total))
+  capacity = Tons.units(@positive_hundredths(:capacity))
+  loading_time = @given(:loading_time).ticks(paver_rate)
+  haul_time = @given(:haul_time).ticks(paver_rate)
+  return_time = @given(:return_time).ticks(paver_rate)
+  max_trucks = @given(:max_trucks).fleet()
+  cooling = @cooling_table(paver_rate)
+  if not is_countable(total, capacity, loading_time, haul_time, return_time) {
+    fail Mistake { line: none, message: too_large }
   }
 
-  if not job.is_countable() { fail Mistake { line: none, message: too_large } }
-  job
+  Job {
+    total,
+    capacity,
+    paver_rate,
+    loading_time,
+    haul_time,
+    return_time,
+    max_trucks,
+    laying_temperature: @given(:laying_temperature).degrees(),
+    cooling,
+  }
 }
 
 fn Entries.given(self, setting: Setting) -> Entry {
