@@ -36,7 +36,7 @@ spec fn comes_next(job: Job, fleet: Int, earlier: [Load], load: Load) -> Bool {
 spec fn reorders(loads: [Load]) -> [Int] {
   last = loads.last() else return []
   earlier = reorders(loads[..loads.size - 1])
-  if last.is_rejected and last.turn > last.arrives { earlier + [last.turn] } else { earlier }
+  if spoils(last) { earlier + [last.turn] } else { earlier }
 }
 
 spec fn is_more_wanted(job: Job, loads: [Load]) -> Bool {

@@ -52,7 +52,7 @@ pub fn Job.round_trip(self) -> Ticks {
 }
 
 // Whether the times and tons of every fleet's run fit in an Int. If a job needs n loads, a run
-// takes at most n round trips and n * n loads.
+// takes at most n round trips and n * n loads, as run_limits.stet proves.
 pub fn is_countable(
   total: Tons,
   capacity: Tons,

@@ -6,9 +6,9 @@
 //
 // Every truck takes the same time on the road, so none overtakes another. That lets each load be
 // worked out from the ones before it, with no queue of events.
-part dispatch_rule
+part dispatch_rule, run_limits
 
-import ./job { Fleet, Job, laying_time, ticks_per_hundredth_of_a_ton }
+import ./job { Fleet, Job, counts_fit, laying_time, ticks_per_hundredth_of_a_ton }
 import ./units { Degrees, Ticks, Tons }
 
 // One truck's round trip.
@@ -60,7 +60,21 @@ spec fn can_follow(earlier: Load, later: Load, is_same_truck: Bool) -> Bool {
     and if is_same_truck { earlier.returns <= later.starts_loading }
 }
 
+// A load that spoiled in the queue, and not on the road.
+pub spec fn spoils(load: Load) -> Bool { load.is_rejected and load.turn > load.arrives }
+
+// No run takes longer than a truck that made every trip in turn. `is_countable` rests on this.
+pub spec fn is_within_limits(job: Job, loads: [Load]) -> Bool {
+  needed = job.loads_needed()
+  loads.size <= needed * needed and every load in loads {
+    0 <= load.starts_loading and load.returns <= needed * job.round_trip()
+  }
+}
+
 pub fn simulate(job: Job, fleet: Fleet) -> Run {
+  claim terminates
+  claim never panics
+  claim is_within_limits(job, result.loads)
   claim every load in result.loads { is_judged_fairly(job, load) and keeps_time(job, load) }
   claim every i in 0..result.loads.size { 1 <= result.truck(i) <= fleet }
   claim every j in 0..result.loads.size {
@@ -77,6 +91,7 @@ pub fn simulate(job: Job, fleet: Fleet) -> Run {
   var loads = List<Load>(), reorder_times = List<Ticks>()
   var plant_free = 0, paver_free = 0, unlaid = job.total, is_short_of_trucks = false
   while loads.size < needed + reorder_times.size {
+    decreases needed * needed - loads.size
     invariant every load in loads { is_judged_fairly(job, load) and keeps_time(job, load) }
     invariant unlaid >= 0 and loads.sum(load => load.laid) + unlaid == job.total
     invariant unlaid.units > (needed + reorder_times.size - loads.size - 1) * job.capacity.units
@@ -84,6 +99,7 @@ pub fn simulate(job: Job, fleet: Fleet) -> Run {
     invariant plant_free == (loads.last()?.leaves_plant else 0)
     invariant paver_free == (loads.last()?.leaves_paver else 0)
 
+    proof run_fits(job, fleet, loads)
     number = loads.size
     ordered = if number < needed { 0 } else { reorder_times[number - needed] }
     plant_ready = max(plant_free, ordered)
@@ -98,8 +114,10 @@ pub fn simulate(job: Job, fleet: Fleet) -> Run {
     paver_free = load.leaves_paver
     unlaid -= load.laid
     loads.push(load)
+    proof run_fits(job, fleet, loads)
   }
 
+  proof run_fits(job, fleet, loads)
   Run { fleet, loads, is_short_of_trucks }
 }
 
