@@ -25,17 +25,41 @@ pub spec fn is_paved_without_stopping(job: Job, loads: [Load]) -> Bool {
     and every i in 1..accepted.size { accepted[i].turn <= accepted[i - 1].leaves_paver }
 }
 
+pub spec fn laid_loads(loads: [Load]) -> [Load] { loads.filter(load => not load.is_rejected) }
+
+// The length of each stop, which is any time between one load that's laid and the next.
+pub spec fn stop_lengths(accepted: [Load]) -> [Int] {
+  claim every length in result { length > 0 }
+
+  if accepted.size < 2 { return [] }
+  earlier = stop_lengths(accepted[..accepted.size - 1])
+  idle = accepted[accepted.size - 1].turn - accepted[accepted.size - 2].leaves_paver
+  if idle > 0 { earlier + [idle] } else { earlier }
+}
+
 pub fn Tally.of(job: Job, loads: [Load]) -> Tally {
+  claim result.load_count == loads.size
   claim result.loaded == result.laid + result.rejected + result.left_over
   claim result.loaded == job.capacity * loads.size
   claim result.rejected == job.capacity * loads.count(load => load.is_rejected)
   claim result.laid == loads.filter(load => not load.is_rejected).sum(load => load.laid)
   claim result.works == is_paved_without_stopping(job, loads)
+  claim result.stops == stop_lengths(laid_loads(loads)).size
+  claim result.stopped_time == stop_lengths(laid_loads(loads)).sum()
+  claim (result.stops == 0) == (result.stopped_time == 0)
+  claim result.start == laid_loads(loads).first()?.turn
+  claim result.finish == laid_loads(loads).last()?.leaves_paver
+  claim result.loads_past_table == loads.count(load => load.temperature is none)
+  claim every load in loads { load.turn - load.arrives <= result.longest_wait }
+  claim loads.is_empty() or any load in loads { load.turn - load.arrives == result.longest_wait }
 
   accepted = loads.filter(load => not load.is_rejected)
   var stops = 0, stopped_time = 0
   for i in 1..accepted.size {
     invariant (stops == 0) == every k in 1..i { accepted[k].turn <= accepted[k - 1].leaves_paver }
+    invariant 0 <= stops <= stopped_time and (stops == 0) == (stopped_time == 0)
+    invariant stops == stop_lengths(accepted[..min(i, accepted.size)]).size
+    invariant stopped_time == stop_lengths(accepted[..min(i, accepted.size)]).sum()
 
     gap = accepted[i].turn - accepted[i - 1].leaves_paver
     if gap > 0 {
