@@ -6,7 +6,7 @@
 //
 // Every truck takes the same time on the road, so none overtakes another. That lets each load be
 // worked out from the ones before it, with no queue of events.
-part dispatch_rule, run_limits
+part dispatch_rule, run_limits, run_tons
 
 import ./job { Fleet, Job, counts_fit, laying_time, ticks_per_hundredth_of_a_ton }
 import ./units { Degrees, Ticks, Tons }
@@ -71,6 +71,25 @@ pub spec fn is_within_limits(job: Job, loads: [Load]) -> Bool {
   }
 }
 
+// A paver that starts gets the whole job in the end, whatever spoils on the way.
+pub spec fn lays_all_or_nothing(job: Job, loads: [Load]) -> Bool {
+  loads.size > 0
+    and if loads[0].is_rejected {
+      every load in loads { load.is_rejected }
+    } else {
+      loads.sum(load => load.laid) == job.total
+    }
+}
+
+spec fn is_full_or_rejected(job: Job, load: Load) -> Bool {
+  load.is_rejected or load.laid == job.capacity
+}
+
+// Only the run's very last truck can go back with part of its load.
+pub spec fn leaves_only_the_last_load(job: Job, loads: [Load]) -> Bool {
+  every i in 0..loads.size - 1 { is_full_or_rejected(job, loads[i]) }
+}
+
 pub fn simulate(job: Job, fleet: Fleet) -> Run {
   claim terminates
   claim never panics
@@ -84,6 +103,7 @@ pub fn simulate(job: Job, fleet: Fleet) -> Run {
   }
 
   claim result.loads.sum(load => load.laid) <= job.total
+  claim lays_all_or_nothing(job, result.loads), leaves_only_the_last_load(job, result.loads)
   claim is_whole_run(job, fleet, result.loads)
   claim result.is_short_of_trucks == ever_waits_for_a_truck(job, fleet, result.loads)
 
@@ -118,6 +138,7 @@ pub fn simulate(job: Job, fleet: Fleet) -> Run {
   }
 
   proof run_fits(job, fleet, loads)
+  proof tons_are_placed(job, fleet, loads)
   Run { fleet, loads, is_short_of_trucks }
 }
 
