@@ -90,6 +90,17 @@ pub spec fn leaves_only_the_last_load(job: Job, loads: [Load]) -> Bool {
   every i in 0..loads.size - 1 { is_full_or_rejected(job, loads[i]) }
 }
 
+// What every fleet's loads have in common, for the code that adds them up.
+pub spec fn is_a_run(job: Job, loads: [Load]) -> Bool {
+  is_within_limits(job, loads)
+    and lays_all_or_nothing(job, loads)
+    and leaves_only_the_last_load(job, loads)
+    and (every load in loads { is_judged_fairly(job, load) and keeps_time(job, load) })
+    and every j in 0..loads.size {
+      every i in 0..j { can_follow(loads[i], loads[j], false) }
+    }
+}
+
 pub fn simulate(job: Job, fleet: Fleet) -> Run {
   claim terminates
   claim never panics
@@ -104,6 +115,7 @@ pub fn simulate(job: Job, fleet: Fleet) -> Run {
 
   claim result.loads.sum(load => load.laid) <= job.total
   claim lays_all_or_nothing(job, result.loads), leaves_only_the_last_load(job, result.loads)
+  claim is_a_run(job, result.loads)
   claim is_whole_run(job, fleet, result.loads)
   claim result.is_short_of_trucks == ever_waits_for_a_truck(job, fleet, result.loads)
 

@@ -1,6 +1,6 @@
 // Adds up a run: where its tons went, and whether the paver stopped.
-import ./job { Job }
-import ./simulation { Load }
+import ./job { Job, counts_fit, ticks_per_hundredth_of_a_ton }
+import ./simulation { Load, is_a_run, is_judged_fairly, keeps_time, leaves_only_the_last_load }
 import ./units { Ticks, Tons }
 
 pub data Tally {
@@ -38,6 +38,9 @@ pub spec fn stop_lengths(accepted: [Load]) -> [Int] {
 }
 
 pub fn Tally.of(job: Job, loads: [Load]) -> Tally {
+  proved require is_a_run(job, loads)
+
+  claim never panics
   claim result.load_count == loads.size
   claim result.loaded == result.laid + result.rejected + result.left_over
   claim result.loaded == job.capacity * loads.size
@@ -53,6 +56,20 @@ pub fn Tally.of(job: Job, loads: [Load]) -> Tally {
   claim every load in loads { load.turn - load.arrives <= result.longest_wait }
   claim loads.is_empty() or any load in loads { load.turn - load.arrives == result.longest_wait }
 
+  // What's left over is less than a truckload, and it's all in the last truck.
+  claim 0 <= result.left_over < job.capacity
+  claim if loads.last() is some(last) {
+    result.left_over == if last.is_rejected { 0 } else { job.capacity - last.laid }
+  }
+
+  // A paver that starts lays the whole job, and each moment until then is laying or a counted stop.
+  claim result.laid == if result.start is none { 0 } else { job.total }
+  claim if result.start is some(start) and result.finish is some(finish) {
+    finish - start == job.total.units * ticks_per_hundredth_of_a_ton + result.stopped_time
+  }
+
+  proof laid_loads_add_up(job, loads)
+  proof totals_fit(job, loads)
   accepted = loads.filter(load => not load.is_rejected)
   var stops = 0, stopped_time = 0
   for i in 1..accepted.size {
@@ -60,6 +77,12 @@ pub fn Tally.of(job: Job, loads: [Load]) -> Tally {
     invariant 0 <= stops <= stopped_time and (stops == 0) == (stopped_time == 0)
     invariant stops == stop_lengths(accepted[..min(i, accepted.size)]).size
     invariant stopped_time == stop_lengths(accepted[..min(i, accepted.size)]).sum()
+    invariant if i <= accepted.size {
+      accepted[i - 1].leaves_paver - accepted[0].turn
+        == accepted[..i].sum(done => done.laid).units * ticks_per_hundredth_of_a_ton + stopped_time
+    }
+
+    invariant if i <= accepted.size { stopped_time <= accepted[i - 1].turn }
 
     gap = accepted[i].turn - accepted[i - 1].leaves_paver
     if gap > 0 {
@@ -72,7 +95,9 @@ pub fn Tally.of(job: Job, loads: [Load]) -> Tally {
   for i, load in accepted {
     invariant laid == accepted[..i].sum(done => done.laid)
     invariant laid + left_over == job.capacity * i
+    invariant left_over == if i == 0 { 0 } else { job.capacity - accepted[i - 1].laid }
 
+    proof mul_monotonic(i + 1, loads.size, job.capacity.units)
     laid += load.laid
     left_over += job.capacity - load.laid
   }
@@ -91,4 +116,38 @@ pub fn Tally.of(job: Job, loads: [Load]) -> Tally {
     loads_past_table: loads.count(load => load.temperature is none),
     works: laid == job.total and stops == 0,
   }
+}
+
+proof fn totals_fit(job: Job, loads: [Load]) {
+  require is_a_run(job, loads)
+
+  claim job.capacity.units * loads.size <= Int.max_value()
+  claim job.capacity.units * loads.count(load => load.is_rejected) <= Int.max_value()
+
+  counts_fit(job)
+  mul_monotonic(loads.size, job.loads_needed() * job.loads_needed(), job.capacity.units)
+  mul_monotonic(loads.count(load => load.is_rejected), loads.size, job.capacity.units)
+}
+
+// What's known of a run's loads is also true of those that are laid.
+proof fn laid_loads_add_up(job: Job, loads: [Load]) {
+  require every load in loads { is_judged_fairly(job, load) and keeps_time(job, load) }
+  require every j in 0..loads.size {
+    every i in 0..j { loads[i].leaves_paver <= loads[j].turn }
+  }
+
+  require leaves_only_the_last_load(job, loads)
+
+  spec accepted = laid_loads(loads)
+  claim accepted.sum(load => load.laid) == loads.sum(load => load.laid)
+  claim every i in 1..accepted.size { accepted[i - 1].leaves_paver <= accepted[i].turn }
+  claim every i in 0..accepted.size - 1 { accepted[i].laid == job.capacity }
+  claim if loads.last() is some(last) and not last.is_rejected { accepted.last() == last }
+  claim if loads.last() is some(last) and last.is_rejected {
+    every load in accepted { load.laid == job.capacity }
+  }
+
+  claim if loads.size > 0 and not loads[0].is_rejected { accepted.first() == loads[0] }
+
+  if loads.size > 0 { laid_loads_add_up(job, loads[..loads.size - 1]) }
 }
