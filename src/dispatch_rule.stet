@@ -113,3 +113,49 @@ proof fn one_load_comes_next(job: Job, fleet: Int, earlier: [Load], a: Load, b: 
 
   gives_one_answer(job.cooling, a.turn - a.leaves_plant, a.temperature, b.temperature)
 }
+
+// What the rule means for a whole run, said of each load by its index. It leaves out when
+// replacements are loaded.
+pub spec fn is_prompt(job: Job, fleet: Int, loads: [Load]) -> Bool {
+  needed = job.loads_needed()
+  loads.size >= needed
+    and (loads.size == needed or any load in loads { spoils(load) })
+    and (every load in loads {
+      spoils(load) == (load.is_rejected and not loads[0].is_rejected)
+    })
+    and (every load in loads {
+      if loads[0].is_rejected { load.turn == load.arrives }
+    })
+    and every i in 0..loads.size { waits_only_for_others(job, fleet, loads, i) }
+}
+
+spec fn waits_only_for_others(job: Job, fleet: Int, loads: [Load], i: Int) -> Bool {
+  load = loads.get(i) else return false
+  plant_free = loads.get(i - 1)?.leaves_plant else 0
+  truck_free = loads.get(i - fleet)?.returns else 0
+  load.turn == max(load.arrives, loads.get(i - 1)?.leaves_paver else 0)
+    and if i < job.loads_needed() { load.starts_loading == max(plant_free, truck_free) }
+}
+
+pub proof fn run_is_prompt(job: Job, fleet: Int, loads: [Load]) {
+  require fleet >= 1, is_whole_run(job, fleet, loads)
+
+  claim is_prompt(job, fleet, loads)
+
+  no_load_dawdles(job, fleet, loads)
+  if loads[0].is_rejected {
+    cold_mix_is_never_laid(job, fleet, loads)
+  } else {
+    hot_mix_is_laid(job, fleet, loads)
+  }
+}
+
+proof fn no_load_dawdles(job: Job, fleet: Int, loads: [Load]) {
+  require fleet >= 1, is_dispatched(job, fleet, loads)
+
+  claim every i in 0..loads.size { waits_only_for_others(job, fleet, loads, i) }
+  claim every load in loads { load.leaves_plant >= 0 }
+  claim reorders(loads).size == 0 or any load in loads { spoils(load) }
+
+  if loads.size > 0 { no_load_dawdles(job, fleet, loads[..loads.size - 1]) }
+}

@@ -1,5 +1,10 @@
 // Works out why no fleet within the limit works.
+part obstacle_proofs
+
 import ./job { Fleet, Job, laying_time }
+import ./search
+import ./simulation { Load, simulate, spoils }
+import ./tally { is_paved_without_stopping }
 import ./units { Degrees }
 
 pub type Obstacle =
@@ -15,9 +20,52 @@ fn fewest_trucks(job: Job) -> Fleet {
   min(job.round_trip().ceil_div(laying_time(job.capacity)), job.loads_needed())
 }
 
+spec fn is_plant_slow(job: Job) -> Bool {
+  job.total > job.capacity and job.loading_time > laying_time(job.capacity)
+}
+
+// Whether a fleet's run bears out what an obstacle tells the planner.
+pub spec fn bears_out(job: Job, fleet: Int, loads: [Load], obstacle: Obstacle) -> Bool {
+  opaque
+
+  works = is_paved_without_stopping(job, loads)
+  match obstacle {
+    :arrives_cold(degrees) => degrees < job.laying_temperature and every load in loads {
+      load.is_rejected and (load.temperature else job.cooling.last().temperature) == degrees
+    }
+    :table_ends_on_the_road => job.cooling.last().age < job.haul_time
+      and every load in loads { load.is_rejected and load.temperature is none }
+    :slow_plant => is_plant_slow(job) and not works
+    :too_few_trucks(fewest) => fewest > job.max_trucks and if fleet < fewest { not works }
+    :spoils_in_queue(fewest) => fewest <= job.max_trucks
+      and if fleet < fewest {
+        not works
+      } else {
+        loads.first()?.is_rejected == false and (works or any load in loads { spoils(load) })
+      }
+  }
+}
+
 // Lists all that the planner has to change, for a job on which the search found no fleet.
 pub fn find(job: Job) -> List<Obstacle> {
+  claim never panics
   claim not result.is_empty()
+
+  // Each reason is true of every fleet, even one that's over the limit.
+  claim every fleet: Fleet {
+    if simulate(job, fleet) returns run {
+      every obstacle in result { bears_out(job, fleet, run.loads, obstacle) }
+    }
+  }
+
+  // None is left out, except that spoilage is only blamed when nothing else is in the way.
+  claim result.has(:slow_plant) == is_plant_slow(job)
+  claim result.any(obstacle => obstacle is :too_few_trucks(_))
+    == (job.capacity * job.max_trucks < job.total
+      and job.max_trucks * laying_time(job.capacity) < job.round_trip())
+  claim result.any(obstacle => obstacle is :arrives_cold(_) | :table_ends_on_the_road)
+    == not (job.cooling.temperature_at(job.haul_time) is some(degrees)
+      and degrees >= job.laying_temperature)
 
   var obstacles = List<Obstacle>()
   last_row = job.cooling.last()
@@ -37,5 +85,19 @@ pub fn find(job: Job) -> List<Obstacle> {
 
   // Otherwise the plant and the trucks could keep up, so only rejected loads can stop the paver.
   if obstacles.is_empty() { obstacles.push(:spoils_in_queue(fewest)) }
+
+  proof are_borne_out(job, obstacles)
   obstacles
+}
+
+// Spoilage is what's left when no other reason fits, and this shows that it's never a guess: if the
+// search found no fleet, then each that's large enough really has a load that spoils in the queue.
+pub proof fn spoilage_is_real(job: Job, extent: search.Extent, fewest: Fleet, fleet: Fleet) {
+  require fewest <= fleet <= job.max_trucks
+
+  claim if search.search(job, extent) returns found and simulate(job, fleet) returns run {
+    if found.smallest is none and find(job).has(:spoils_in_queue(fewest)) {
+      any load in run.loads { spoils(load) }
+    }
+  }
 }

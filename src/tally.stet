@@ -130,7 +130,7 @@ proof fn totals_fit(job: Job, loads: [Load]) {
 }
 
 // What's known of a run's loads is also true of those that are laid.
-proof fn laid_loads_add_up(job: Job, loads: [Load]) {
+pub proof fn laid_loads_add_up(job: Job, loads: [Load]) {
   require every load in loads { is_judged_fairly(job, load) and keeps_time(job, load) }
   require every j in 0..loads.size {
     every i in 0..j { loads[i].leaves_paver <= loads[j].turn }
