@@ -32,10 +32,32 @@ pub fn to_ticks(minutes: Minutes, paver_rate: TonsPerHour) -> Ticks? {
 }
 
 pub fn Job.to_minutes(self, time: Ticks, rounding: Round) -> Minutes {
+  claim never panics
+
+  // A time is shown to within a hundredth of a minute, and one that's rounded up is never 0.
+  spec error = result.units * @paver_rate.units - time
+  claim -@paver_rate.units < error < @paver_rate.units
+  claim if rounding is :up and time > 0 { error >= 0 and result > 0 }
+  claim if rounding is :half_up { -@paver_rate.units <= 2 * error <= @paver_rate.units }
+
   Minutes.units(time.mul_div(1, @paver_rate.units, rounding) else panic("dividing can't overflow"))
 }
 
 pub fn laying_time(tons: Tons) -> Ticks { tons.units * ticks_per_hundredth_of_a_ton }
+
+// The two ways into ticks agree: the paver lays an hour's tons in 60 minutes.
+pub proof fn an_hours_tons_take_an_hour(paver_rate: TonsPerHour) {
+  claim if to_ticks(60, paver_rate) is some(hour) {
+    hour == laying_time(Tons.units(paver_rate.units))
+  }
+}
+
+// Minutes from the job file come back out unchanged.
+pub proof fn minutes_round_trip(job: Job, minutes: Minutes, rounding: Round) {
+  claim if to_ticks(minutes, job.paver_rate) is some(time) {
+    job.to_minutes(time, rounding) == minutes
+  }
+}
 
 // How many loads the job takes if none is rejected.
 pub fn Job.loads_needed(self) -> Int {
