@@ -86,6 +86,12 @@ pub fn is_countable(
 
   claim never panics
 
+  // A job is refused only if those limits are too large.
+  spec needed = total.units.ceil_div(capacity.units)
+  spec trip = loading_time + haul_time + capacity.units * ticks_per_hundredth_of_a_ton + return_time
+  claim result
+    == (needed * trip <= Int.max_value() and needed * needed * capacity.units <= Int.max_value())
+
   loads = i128(total.units.ceil_div(capacity.units))
   round_trip =
     i128(capacity.units) * ticks_per_hundredth_of_a_ton + loading_time + haul_time + return_time

@@ -32,6 +32,8 @@ fn read_job(file: cli.FileOrDash) -> Job {
 }
 
 fn full_report(job: Job, found: Search, options: Options) -> Text {
+  claim terminates
+
   fleet = options.trucks else found.best()
   run = simulate(job, fleet)
   tally = Tally.of(job, run.loads)
@@ -49,6 +51,8 @@ fn complain(exit_code: u8, message: Str) -> u8 {
 }
 
 fn main() -> u8 {
+  claim never panics
+
   options = cli.read<Options>("asphalt") catch e { return cli.report(e) }
   job = read_job(options.file) catch e {
     return complain(bad_input, match e {
