@@ -149,11 +149,13 @@ fn paint(edit row: [u8], from: Int, to: Int, mark: u8) {
   for column in from..to { row[column] = mark }
 }
 
+fn is_blank(marks: [u8]) -> Bool { marks.trim().is_empty() }
+
 fn Chart.text(self) -> Text {
   var text = "Timeline, at {@minutes_per_column.with_noun("minute")} to a column\n{legend}\n"
   for from in 0..@columns by columns_per_band {
     to = min(from + columns_per_band, @columns)
-    if @trucks.all(row => row[from..to].trim().is_empty()) { continue }
+    if is_blank(@paver[from..to]) and @trucks.all(row => is_blank(row[from..to])) { continue }
 
     var axis = ""
     for column in from..to by columns_per_label {

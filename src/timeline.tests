@@ -1,5 +1,6 @@
+import ./drawn_jobs { realistic_jobs }
 import ./model { SmallFleet, SmallJob }
-import ./sample_jobs { Sample }
+import ./sample_jobs { Plan, Sample }
 import ./simulation { simulate }
 
 fn drawing(job: Job, fleet: Int) -> Text { draw(job, simulate(job, fleet)) }
@@ -29,13 +30,37 @@ test "a long job is scaled to three bands, and its brief stops still show" {
   expect marks_in(picture, "Paver ").has('!')
 }
 
+test "a stop shows even if it's the only mark in the last band" {
+  // The stop, the last load and the drive back all fall nearest to minute 60.
+  plan = Plan {
+    ..Sample { tons_per_hour: 60, loading: 0 }.plan(),
+    total: 59.6,
+    capacity: 59.5,
+    haul: 0.1,
+    back: 0.1,
+  }
+
+  expect drawing(plan.job(), 1).ends_with("\nMinute   |60\nPaver    !\nTruck 1\n")
+}
+
+fn expect_a_true_timeline(plan: Plan, fleet: Int) {
+  picture = drawing(plan.job(), fleet)
+  story = model.play(plan, fleet)
+  expect picture.lines().all(line => line.size <= 80)
+  expect picture.count("Minute ") <= 3
+  expect marks_in(picture, "Paver ").has('!') == (story.stops > 0)
+  expect marks_in(picture, "Truck ").has('X') == (story.rejected > 0)
+}
+
 test "a timeline fits the page, and shows a stop or a rejection just if there's one" (
   job: SmallJob,
   fleet: SmallFleet,
 ) {
-  picture = drawing(job.plan().job(), fleet)
-  story = model.play(job.plan(), fleet)
-  expect picture.lines().all(line => line.size <= 80)
-  expect marks_in(picture, "Paver ").has('!') == (story.stops > 0)
-  expect marks_in(picture, "Truck ").has('X') == (story.rejected > 0)
+  expect_a_true_timeline(job.plan(), fleet)
+}
+
+test "realistic jobs' timelines fit the page, and show their stops and rejections" {
+  for plan in realistic_jobs() {
+    for fleet in 1..=plan.max_trucks { expect_a_true_timeline(plan, fleet) }
+  }
 }
