@@ -3,7 +3,7 @@ import server/scenarios { CommandResult, run_command, start_command }
 import ./drawn_jobs { draw_plan, realistic_jobs }
 import ./model { SmallFleet }
 import ./model_report { squeezed }
-import ./sample_jobs { Plan, Sample }
+import ./sample_jobs { Plan, Row, Sample }
 
 fn with_tool(scene: fn()) {
   scenarios.run(main, autostart: false, files: [("job", Sample { total: 90 }.text())], scene)
@@ -125,6 +125,34 @@ test "if no fleet works, the report says why" with scenarios {
   })
 }
 
+test "every reason is printed, with its decimals" with scenarios {
+  plan = Plan {
+    ..Sample { tons_per_hour: 180, max_trucks: 2 }.plan(),
+    loading: 6.67,
+    haul: 12.25,
+    laying_temperature: 141.5,
+    cooling: [
+      Row { minutes: 0, degrees: 150 },
+      Row { minutes: 7.5, degrees: 143.25 },
+      Row { minutes: 30, degrees: 130 },
+    ],
+  }
+
+  with_tool(() => {
+    // A load takes 6 2/3 minutes to lay, which mustn't look the same as the plant's 6.67.
+    expect squeezed(run_command("-", input: plan.text()).stdout).starts_with(squeezed("""
+      No fleet within the limit of 2 trucks keeps the paver moving.
+      - The mix is down to 140.45 degrees by the time that it arrives, which is below the laying
+        temperature of 141.5. Every load is rejected.
+      - The plant is too slow. It takes 6.67 minutes to fill a truck, and the paver lays that load
+        in 6.66 minutes. More trucks can't help.
+      - There are too few trucks. A round trip takes 33.59 minutes, and a load lasts the paver 6.67
+        minutes, so this job needs at least 5 trucks.
+      Trucks Paver
+      """))
+  })
+}
+
 test "a short cooling table is noted only if a longer one could matter" with scenarios {
   with_tool(() => {
     note = "older than the cooling\ntable, which ends at 20 minutes"
@@ -139,6 +167,8 @@ test "bad input exits with 2, and prints no report" with scenarios {
       == CommandResult { exit_code: 2, stderr: "asphalt: \"x\": no such file or folder\n" }
     expect run_sample(Sample { haul: -1 })
       == CommandResult { exit_code: 2, stderr: "asphalt: line 5: minutes can't be negative\n" }
+    expect run_command("-", input: Sample {}.text().replace("after", "# after")).stderr
+      .starts_with("asphalt: the file has no cooling table")
     expect run_command("").exit_code == 2
   })
 }

@@ -46,7 +46,7 @@ pub spec fn bears_out(job: Job, fleet: Int, loads: [Load], obstacle: Obstacle) -
   }
 }
 
-// Lists all that the planner has to change, for a job on which the search found no fleet.
+// Lists what the planner has to change, for a job on which the search found no fleet.
 pub fn find(job: Job) -> List<Obstacle> {
   claim never panics
   claim not result.is_empty()

@@ -53,3 +53,21 @@ test "any realistic job's obstacles are real" (seed: u64) { expect_true_obstacle
 test "realistic jobs' obstacles are real" {
   for plan in realistic_jobs() { expect_true_obstacles(plan) }
 }
+
+test "the realistic jobs meet every obstacle" {
+  var met = List<Obstacle>()
+  for plan in realistic_jobs() {
+    job = plan.job()
+    if search.search(job, :until_one_works).smallest is none { met.append(find(job)) }
+  }
+
+  expect met.any(obstacle => obstacle is :arrives_cold(_))
+  expect met.has(:table_ends_on_the_road) and met.has(:slow_plant)
+  expect met.any(obstacle => obstacle is :too_few_trucks(_))
+  expect met.any(obstacle => obstacle is :spoils_in_queue(_))
+}
+
+test "spoilage isn't named until the limit is high enough to supply the paver" {
+  expect find(Sample { hot_minutes: 10, max_trucks: 2 }.job()) == [:too_few_trucks(3)]
+  expect find(Sample { hot_minutes: 10, max_trucks: 3 }.job()) == [:spoils_in_queue(3)]
+}

@@ -42,6 +42,12 @@ test "a truck that's just in time isn't late by rounding" {
   for i in 4..loads.size { expect loads[i].arrives == loads[i - 1].leaves_paver }
 }
 
+test "a run ends even if every load that waits is spoiled" {
+  // All that's still needed arrives at once, and only the first load is laid.
+  run = simulate(Sample { total: 600, loading: 0, hot_minutes: 10 }.job(), 1000)
+  expect run.loads.size == 30 * 31 / 2 and run.loads.sum(load => load.laid) == 600
+}
+
 fn expect_same_as_model(plan: Plan, fleet: Fleet) {
   run = simulate(plan.job(), fleet)
   deliveries = model.play(plan, fleet).deliveries
