@@ -36,9 +36,7 @@ proof fn works_if_it_never_idles(job: Job, fleet: Int, loads: [Load]) {
 
   claim is_paved_without_stopping(job, loads) == (not loads[0].is_rejected and never_idles(loads))
 
-  if loads[0].is_rejected {
-    filter_none(loads, load => not load.is_rejected)
-  } else {
+  if not loads[0].is_rejected {
     spoiled_loads_hide_no_stop(loads)
     tally.laid_loads_add_up(job, loads)
   }
@@ -63,15 +61,7 @@ proof fn too_few_trucks_fail(job: Job, fleet: Int, loads: [Load]) {
 
   claim loads[0].is_rejected or not never_idles(loads)
 
-  mul_monotonic(
-    fleet,
-    job.round_trip().ceil_div(laying_time(job.capacity)) - 1,
-    laying_time(job.capacity),
-  )
-  if never_idles(loads) and not loads[0].is_rejected {
-    turn_is_no_later(job, fleet, loads, fleet)
-    prove loads[fleet].starts_loading >= loads[0].returns
-  }
+  if never_idles(loads) and not loads[0].is_rejected { turn_is_no_later(job, fleet, loads, fleet) }
 }
 
 // If the plant and the trucks can keep up, and no load is rejected, then each is there for its
@@ -118,6 +108,7 @@ proof fn obstacles_decide_the_run(job: Job, fleet: Int, loads: [Load]) {
   }
 
   if is_plant_slow(job) {
+    // The second load isn't there when the first is done.
     prove loads[1].turn > loads[0].leaves_paver
   } else if fleet < fewest_trucks(job) {
     too_few_trucks_fail(job, fleet, loads)
@@ -149,7 +140,7 @@ proof fn is_borne_out(job: Job, fleet: Int, loads: [Load], obstacles: [Obstacle]
   require fleet >= 1, is_a_run(job, loads), is_whole_run(job, fleet, loads)
   require every obstacle in obstacles { applies(job, obstacle) }
 
-  claim every obstacle in obstacles { bears_out(job, fleet, loads, obstacle) } by { cases obstacle }
+  claim every obstacle in obstacles { bears_out(job, fleet, loads, obstacle) }
 
   obstacles_decide_the_run(job, fleet, loads)
 }

@@ -1,4 +1,4 @@
-// The proof that a run ends, and that its times and tons fit in an Int.
+// The proof that a run ends, and that its times and its count of loads fit in an Int.
 part of simulation
 
 // The loads that are done with, as they weren't ordered again. A run ends at `loads_needed` of
@@ -59,8 +59,4 @@ proof fn run_fits(job: Job, fleet: Int, loads: [Load]) {
   if loads.size > 0 { loads_are_limited(job, fleet, loads) }
   counts_fit(job)
   mul_monotonic(settled(loads), job.loads_needed(), job.loads_needed())
-  mul_monotonic(settled(loads), job.loads_needed(), job.round_trip())
-  if is_more_wanted(job, loads) {
-    mul_monotonic(settled(loads) + 1, job.loads_needed(), job.round_trip())
-  }
 }

@@ -42,10 +42,6 @@ proof fn hot_mix_is_laid(job: Job, fleet: Int, loads: [Load]) {
       gives_one_answer(job.cooling, job.haul_time, loads[0].temperature, last.temperature)
     }
   }
-
-  if is_more_wanted(job, loads) {
-    mul_monotonic(settled(loads), job.loads_needed() - 1, job.capacity.units)
-  }
 }
 
 proof fn tons_are_placed(job: Job, fleet: Int, loads: [Load]) {
@@ -57,6 +53,5 @@ proof fn tons_are_placed(job: Job, fleet: Int, loads: [Load]) {
     cold_mix_is_never_laid(job, fleet, loads)
   } else {
     hot_mix_is_laid(job, fleet, loads)
-    mul_monotonic(job.loads_needed(), settled(loads), job.capacity.units)
   }
 }

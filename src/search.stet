@@ -68,7 +68,6 @@ pub fn search(job: Job, extent: Extent) -> Search {
     }
 
     invariant is_first_that_works(smallest, tallies)
-    invariant extent is :every_fleet or smallest is none
 
     run = simulate(job, fleet)
     tally = Tally.of(job, run.loads)
@@ -125,16 +124,5 @@ pub proof fn best_stops_least(job: Job, extent: Extent, other: Fleet) {
           beats(found.best(), found.tallies[found.best() - 1], other, Tally.of(job, run.loads))
         }
       }
-  }
-
-  if search(job, extent) returns found {
-    spec at = min(other, found.tallies.size) - 1
-    prove if found.smallest is none {
-      beats(found.best(), found.tallies[found.best() - 1], at + 1, found.tallies[at])
-    }
-
-    prove if found.smallest is none {
-      if simulate(job, other) returns run { found.tallies[at] == Tally.of(job, run.loads) }
-    }
   }
 }

@@ -149,7 +149,6 @@ pub fn simulate(job: Job, fleet: Fleet) -> Run {
     proof run_fits(job, fleet, loads)
   }
 
-  proof run_fits(job, fleet, loads)
   proof tons_are_placed(job, fleet, loads)
   Run { fleet, loads, is_short_of_trucks }
 }

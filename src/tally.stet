@@ -123,10 +123,6 @@ proof fn totals_fit(job: Job, loads: [Load]) {
 
   claim job.capacity.units * loads.size <= Int.max_value()
   claim job.capacity.units * loads.count(load => load.is_rejected) <= Int.max_value()
-
-  counts_fit(job)
-  mul_monotonic(loads.size, job.loads_needed() * job.loads_needed(), job.capacity.units)
-  mul_monotonic(loads.count(load => load.is_rejected), loads.size, job.capacity.units)
 }
 
 // What's known of a run's loads is also true of those that are laid.

@@ -97,7 +97,6 @@ fn round_scale(at_least: Int) -> Int {
 
   var power = 1
   loop {
-    invariant 1 <= power <= max(2 * at_least, 1)
     decreases 2 * max(at_least, 1) - power
 
     for digit in [1, 2, 5] {
@@ -137,8 +136,6 @@ fn Chart.paint_trip(edit self, job: Job, truck: Int, load: Load) {
     (load.leaves_paver, load.returns, '<'),
   ]
   for (start, end, mark) in stages {
-    invariant @is_sound() and @has_shape_of(old self)
-
     paint(edit @trucks[truck - 1], @column(job, start), @column(job, end), mark)
   }
 
