@@ -9,16 +9,22 @@
 - **When does "minutes since loading" start?** We count from when loading ends.
 - **How hot is a load that's older than the cooling table's last row?** Nobody knows, so we take
   the safe side: it's rejected, and the report says that the table ran out.
+- **Should "why" also warn of trouble that would come after the planner's fix?** We assume not.
+  Spoilage in the queue is named only if the mix arrives hot, and the plant and the limit's trucks
+  could keep up. So a planner who raises the limit as told may then learn that loads spoil.
 
 ## Rules that must always hold
 1. A load that's below the laying temperature at its turn is never laid, and a load that's hot
    enough is never rejected.
-2. Every ton loaded is laid, rejected or left over, and no more is laid than the job asks for.
+2. Every ton loaded is laid, rejected or left over, and no more is laid than the job asks for. Less
+   than a truckload is left over, all of it from the last load.
 3. A fleet that's said to work lays the whole job, and the paver never stops once it has started.
 4. No smaller fleet works than the one reported, and it's within my limit.
-5. If I'm told that no fleet works, none within my limit does, and I'm told why.
+5. If I'm told that no fleet works, none within my limit does, and I'm told why. Each reason is
+   true.
 6. The schedule could really be driven: no truck is in two places, and the plant and the paver
    each serve one truck at a time.
+7. Every job that's accepted gets a report, if there's memory for it.
 
 ## Other rules that a user would notice
 - Ties go the planner's way: a load at exactly the laying temperature is laid, and a truck that
@@ -26,14 +32,14 @@
 - Only the temperature at a load's turn counts, and not how it cools while it's being laid.
 - Mix that's too cold on arrival isn't ordered again, since the next load would be no warmer. The
   job's loads are all sent once, and all rejected.
-- If no fleet works, the report lists every reason, and shows the fleet that stops the paver for
-  the least time, or the smallest of those that tie.
+- If no fleet works, the report lists every reason, with spoilage as in the open question above. It
+  shows the fleet that stops the paver for the least time, or the smallest of those that tie.
 - The search ends before the limit once the plant never waits for a truck, and says that larger
   fleets do the same.
 - Times are printed to the nearest hundredth of a minute, but stopped time is rounded up, so a stop
   never shows as 0. Temperatures are rounded down.
 - The timeline is scaled to at most three bands of 60 columns. A short stage may not show in it,
   but a stop or a rejection always marks its column.
-- A job has no size limit, except that one whose times or tons would overflow 64 bits is refused.
+- A job has no size limit, except that one whose times or tons could overflow 64 bits is refused.
   Time and memory grow with the number of loads.
 - `--trucks` changes neither the answer nor the exit code.
