@@ -125,6 +125,21 @@ test "if no fleet works, the report says why" with scenarios {
   })
 }
 
+test "a slow plant isn't taken for a shortage of trucks" with scenarios {
+  with_tool(() => {
+    // Two trucks keep this plant busy, and four are enough once it's as fast as the paver.
+    expect verdict_of(Sample { loading: 10, max_trucks: 4 }).ends_with("moving is 4 trucks.")
+    expect verdict_of(Sample { loading: 30, max_trucks: 4 })
+      == "No fleet within the limit of 4 trucks keeps the paver moving. - The plant is too slow. "
+        + "It takes 30 minutes to fill a truck, and the paver lays that load in 10 minutes. More "
+        + "trucks can't help. The paver is stopped for the least time with 2 trucks."
+    expect verdict_of(Sample { loading: 30, max_trucks: 1 }).contains(
+      "There are too few trucks. A round trip takes 58 minutes, and the plant fills a truck every "
+        + "30 minutes, so this job needs at least 2 trucks."
+    )
+  })
+}
+
 test "every reason is printed, with its decimals" with scenarios {
   plan = Plan {
     ..Sample { tons_per_hour: 180, max_trucks: 2 }.plan(),
