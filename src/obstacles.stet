@@ -3,7 +3,7 @@ part obstacle_proofs
 
 import ./job { Fleet, Job, laying_time }
 import ./search
-import ./simulation { Load, simulate, spoils }
+import ./simulation { Load, ever_waits_for_a_truck, simulate, spoils }
 import ./tally { is_paved_without_stopping }
 import ./units { Degrees }
 
@@ -36,7 +36,12 @@ pub spec fn bears_out(job: Job, fleet: Int, loads: [Load], obstacle: Obstacle) -
     :table_ends_on_the_road => job.cooling.last().age < job.haul_time
       and every load in loads { load.is_rejected and load.temperature is none }
     :slow_plant => is_plant_slow(job) and not works
-    :too_few_trucks(fewest) => fewest > job.max_trucks and if fleet < fewest { not works }
+    // It isn't enough that a smaller fleet fails, as that may be the plant's fault.
+    :too_few_trucks(fewest) => fewest > job.max_trucks
+      and if fleet < fewest {
+        not works
+          and (loads.first()?.is_rejected == true or ever_waits_for_a_truck(job, fleet, loads))
+      }
     :spoils_in_queue(fewest) => fewest <= job.max_trucks
       and if fleet < fewest {
         not works

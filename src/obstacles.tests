@@ -30,6 +30,11 @@ fn expect_true_obstacles(plan: Plan) {
       :too_few_trucks(fewest) => {
         expect fewest > plan.max_trucks
         expect not works(never_cools, fewest - 1) and not works(plan, fewest - 1)
+
+        // The last truck that's asked for shortens the stops, and one more wouldn't.
+        stopped = model.play(never_cools, fewest).stopped_minutes
+        expect stopped.is_below(model.play(never_cools, fewest - 1).stopped_minutes)
+        expect stopped == model.play(never_cools, fewest + 1).stopped_minutes
       }
       :spoils_in_queue(fewest) => {
         expect works(never_cools, fewest) and not works(never_cools, fewest - 1)
