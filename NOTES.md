@@ -34,6 +34,8 @@
   job's loads are all sent once, and all rejected.
 - If no fleet works, the report lists every reason, with spoilage as in the open question above. It
   shows the fleet that stops the paver for the least time, or the smallest of those that tie.
+- If the plant is too slow, trucks are only called too few when they can't keep up even with it.
+  A faster plant may then need more of them.
 - The search ends before the limit once the plant never waits for a truck, and says that larger
   fleets do the same.
 - Times are printed to the nearest hundredth of a minute, but stopped time is rounded up, so a stop

@@ -53,6 +53,19 @@ spec fn next_truck_time(fleet: Int, earlier: [Load]) -> Int {
   earlier.get(earlier.size - fleet)?.returns else 0
 }
 
+// Load `i` isn't a replacement, so the plant waits if its truck isn't back when the one before
+// leaves.
+pub proof fn late_truck_is_waited_for(job: Job, fleet: Int, loads: [Load], i: Int) {
+  require 1 <= fleet <= i < min(loads.size, job.loads_needed())
+  require loads[i - fleet].returns > loads[i - 1].leaves_plant >= 0
+
+  claim ever_waits_for_a_truck(job, fleet, loads)
+
+  if i < loads.size - 1 {
+    late_truck_is_waited_for(job, fleet, loads[..loads.size - 1], i)
+  }
+}
+
 pub proof fn spare_trucks_change_nothing(job: Job, fleet: Int, larger: Int, a: [Load], b: [Load]) {
   require 1 <= fleet <= larger, not ever_waits_for_a_truck(job, fleet, a)
   require is_whole_run(job, fleet, a), is_whole_run(job, larger, b)

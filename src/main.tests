@@ -161,8 +161,8 @@ test "every reason is printed, with its decimals" with scenarios {
         temperature of 141.5. Every load is rejected.
       - The plant is too slow. It takes 6.67 minutes to fill a truck, and the paver lays that load
         in 6.66 minutes. More trucks can't help.
-      - There are too few trucks. A round trip takes 33.59 minutes, and a load lasts the paver 6.67
-        minutes, so this job needs at least 5 trucks.
+      - There are too few trucks. A round trip takes 33.59 minutes, and the plant fills a truck
+        every 6.67 minutes, so this job needs at least 5 trucks.
       Trucks Paver
       """))
   })

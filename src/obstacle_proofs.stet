@@ -55,13 +55,44 @@ proof fn turn_is_no_later(job: Job, fleet: Int, loads: [Load], i: Int) {
   if i > 0 { turn_is_no_later(job, fleet, loads, i - 1) }
 }
 
+proof fn round_trip_outlasts(job: Job, fleet: Int) {
+  require 1 <= fleet < fewest_trucks(job)
+
+  claim fleet * laying_time(job.capacity) < job.round_trip()
+  claim fleet * job.loading_time < job.round_trip()
+}
+
 // The first truck isn't back with its second load by the time that the others are empty.
 proof fn too_few_trucks_fail(job: Job, fleet: Int, loads: [Load]) {
   require is_a_run(job, loads), is_prompt(job, fleet, loads), 1 <= fleet < fewest_trucks(job)
 
   claim loads[0].is_rejected or not never_idles(loads)
 
+  round_trip_outlasts(job, fleet)
   if never_idles(loads) and not loads[0].is_rejected { turn_is_no_later(job, fleet, loads, fleet) }
+}
+
+// Until the first truck is needed again, the plant fills one after another.
+proof fn first_loads_leave_in_turn(job: Job, fleet: Int, loads: [Load], i: Int) {
+  require is_a_run(job, loads), is_prompt(job, fleet, loads), 0 <= i < fleet < job.loads_needed()
+  decreases i
+
+  claim loads[i].leaves_plant == (i + 1) * job.loading_time
+
+  if i > 0 { first_loads_leave_in_turn(job, fleet, loads, i - 1) }
+}
+
+// Nor is the first truck back by the time that the plant has filled the others.
+proof fn too_few_trucks_idle_the_plant(job: Job, fleet: Int, loads: [Load]) {
+  require is_a_run(job, loads), is_prompt(job, fleet, loads), 1 <= fleet < fewest_trucks(job)
+
+  claim loads[0].is_rejected or ever_waits_for_a_truck(job, fleet, loads)
+
+  if not loads[0].is_rejected {
+    first_loads_leave_in_turn(job, fleet, loads, fleet - 1)
+    round_trip_outlasts(job, fleet)
+    simulation.late_truck_is_waited_for(job, fleet, loads, fleet)
+  }
 }
 
 // If the plant and the trucks can keep up, and no load is rejected, then each is there for its
@@ -99,7 +130,12 @@ proof fn obstacles_decide_the_run(job: Job, fleet: Int, loads: [Load]) {
     works or loads[0].is_rejected or any load in loads { spoils(load) }
   }
 
+  claim if fleet < fewest_trucks(job) {
+    loads[0].is_rejected or ever_waits_for_a_truck(job, fleet, loads)
+  }
+
   run_is_prompt(job, fleet, loads)
+  if fleet < fewest_trucks(job) { too_few_trucks_idle_the_plant(job, fleet, loads) }
   works_if_it_never_idles(job, fleet, loads)
   prove every load in loads {
     if load.turn == load.arrives { load.temperature == on_arrival }

@@ -14,10 +14,11 @@ pub type Obstacle =
   | too_few_trucks(Fleet)   // It takes at least this many, which is over the limit.
   | spoils_in_queue(Fleet)  // This many trucks would do, if mix didn't cool as it waits.
 
-// The fewest trucks that could keep the paver supplied: enough to last it one round trip, or to
-// carry the whole job in one trip each.
+// The fewest trucks that could keep up with the paver, or with the plant if that's slower: enough
+// to last one round trip, or to carry the whole job in one trip each.
 fn fewest_trucks(job: Job) -> Fleet {
-  min(job.round_trip().ceil_div(laying_time(job.capacity)), job.loads_needed())
+  time_per_load = max(laying_time(job.capacity), job.loading_time)
+  min(job.round_trip().ceil_div(time_per_load), job.loads_needed())
 }
 
 spec fn is_plant_slow(job: Job) -> Bool {
@@ -67,7 +68,8 @@ pub fn find(job: Job) -> List<Obstacle> {
   claim result.has(:slow_plant) == is_plant_slow(job)
   claim result.any(obstacle => obstacle is :too_few_trucks(_))
     == (job.capacity * job.max_trucks < job.total
-      and job.max_trucks * laying_time(job.capacity) < job.round_trip())
+      and job.max_trucks * laying_time(job.capacity) < job.round_trip()
+      and job.max_trucks * job.loading_time < job.round_trip())
   claim result.any(obstacle => obstacle is :arrives_cold(_) | :table_ends_on_the_road)
     == not (job.cooling.temperature_at(job.haul_time) is some(degrees)
       and degrees >= job.laying_temperature)

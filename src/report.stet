@@ -43,14 +43,23 @@ fn explain(job: Job, obstacle: Obstacle) -> Text {
       paver lays that load in {minutes(job, laying_time(job.capacity), :down)}. More trucks can't help.
       """
     :too_few_trucks(fewest) => """
-      There are too few trucks. A round trip takes {minutes(job, job.round_trip())}, and a load
-      lasts the paver {minutes(job, laying_time(job.capacity))}, so this job needs at least
-      {trucks(fewest)}.
+      There are too few trucks. A round trip takes {minutes(job, job.round_trip())}, and
+      {pace(job)}, so this job needs at least {trucks(fewest)}.
       """
     :spoils_in_queue(fewest) => """
       Loads spoil in the queue. It takes {trucks(fewest)} to supply the paver, but from there up to
       the limit, loads wait so long that they're rejected, and the paver runs out of mix.
       """
+  }
+}
+
+// What the trucks have to keep up with, which is the slower of the plant and the paver.
+fn pace(job: Job) -> Text {
+  laying = laying_time(job.capacity)
+  if job.loading_time > laying {
+    "the plant fills a truck every {minutes(job, job.loading_time)}"
+  } else {
+    "a load lasts the paver {minutes(job, laying)}"
   }
 }
 
