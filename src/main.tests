@@ -176,6 +176,17 @@ test "a short cooling table is noted only if a longer one could matter" with sce
   })
 }
 
+test "loads that only outlast the cooling table aren't said to have cooled" with scenarios {
+  with_tool(() => {
+    // The table ends at 115 degrees, and the mix can be laid down to 90.
+    expect verdict_of(Sample { total: 200, loading: 3, haul: 15, table_minutes: 35 })
+      == "The smallest fleet that keeps the paver moving is 5 trucks. "
+        + "But 20 tons outlast the cooling table in its queue, and are rejected."
+    expect verdict_of(Sample { table_minutes: 10 })
+      .contains("- Loads outlast the cooling table in the queue. It takes 3 trucks")
+  })
+}
+
 test "bad input exits with 2, and prints no report" with scenarios {
   with_tool(() => {
     expect run_command("x")
