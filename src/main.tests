@@ -265,6 +265,12 @@ fn expect_the_models_report(plan: Plan, chosen: Int?) {
   expect printed.contains("least time with {best.with_noun("truck")}.")
     == (stories[best - 1].stops > 0)
   expect printed.contains("Note:") == model_report.needs_a_longer_table(plan, stories + [story])
+  if plan.cooling.all(row => row.degrees >= plan.laying_temperature) {
+    for blame in ["cool too much", "spoil", "below"] { expect not printed.contains(blame) }
+  } else {
+    expect not printed.contains("outlast")
+  }
+
   expect printed.contains("{model_report.account(fleet, story)} Timeline")
   expect printed.ends_with(model_report.load_list(plan, story))
 

@@ -40,7 +40,9 @@ pub fn headline(plan: Plan, fleet: Int, best: Story) -> Text {
   }
 
   answer = "The smallest fleet that keeps the paver moving is {fleet.with_noun("truck")}."
-  if best.rejected == 0 { answer } else { "{answer} But {short(best.rejected.units)} tons cool" }
+  if best.rejected == 0 { return answer }
+  fate = if needs_a_longer_table(plan, [best]) { "outlast" } else { "cool" }
+  "{answer} But {short(best.rejected.units)} tons {fate}"
 }
 
 // A fleet's row in the comparison, after its number.
