@@ -16,7 +16,8 @@ pub fn verdict(job: Job, found: Search) -> Text {
     answer = "The smallest fleet that keeps the paver moving is {trucks(fleet)}.\n"
     rejected = found.tallies[fleet - 1].rejected
     if rejected == 0 { return answer }
-    return answer + "But {brief(rejected)} tons cool too much in its queue, and are rejected.\n"
+    fate = if is_hot_to_the_end(job) { "outlast the cooling table" } else { "cool too much" }
+    return answer + paragraph("But {brief(rejected)} tons {fate} in its queue, and are rejected.")
   }
 
   var text = "No fleet within the limit of {trucks(job.max_trucks)} keeps the paver moving.\n"
@@ -46,10 +47,13 @@ fn explain(job: Job, obstacle: Obstacle) -> Text {
       There are too few trucks. A round trip takes {minutes(job, job.round_trip())}, and
       {pace(job)}, so this job needs at least {trucks(fewest)}.
       """
-    :spoils_in_queue(fewest) => """
-      Loads spoil in the queue. It takes {trucks(fewest)} to supply the paver, but from there up to
-      the limit, loads wait so long that they're rejected, and the paver runs out of mix.
+    :spoils_in_queue(fewest) => {
+      fate = if is_hot_to_the_end(job) { "outlast the cooling table" } else { "spoil" }
       """
+        Loads {fate} in the queue. It takes {trucks(fewest)} to supply the paver, but from there up
+        to the limit, loads wait so long that they're rejected, and the paver runs out of mix.
+        """
+    }
   }
 }
 
@@ -143,14 +147,17 @@ pub fn load_list(job: Job, run: Run) -> Text {
 
 // Warns if any of these runs rejected a load that, for all the table says, was hot enough.
 pub fn table_warning(job: Job, tallies: [Tally]) -> Text? {
-  last_row = job.cooling.last()
-  if last_row.temperature < job.laying_temperature { return none }
+  if not is_hot_to_the_end(job) { return none }
   if tallies.all(tally => tally.loads_past_table == 0) { return none }
   paragraph("""
     Note: some loads were rejected only because they were older than the cooling table, which ends
-    at {minutes(job, last_row.age)}. A longer table may change these results.
+    at {minutes(job, job.cooling.last().age)}. A longer table may change these results.
     """)
 }
+
+// If the table's last row is still hot enough, a load can only be rejected for being older than
+// that.
+fn is_hot_to_the_end(job: Job) -> Bool { job.cooling.last().temperature >= job.laying_temperature }
 
 fn trucks(count: Int) -> Text { count.with_noun("truck") }
 
