@@ -187,6 +187,13 @@ test "loads that only outlast the cooling table aren't said to have cooled" with
   })
 }
 
+test "a table that ends on the road is named, even if its last row is too cold" with scenarios {
+  with_tool(() => {
+    expect verdict_of(Sample { haul: 30, table_minutes: 9, hot_minutes: 8 })
+      .contains("- The haul takes 30 minutes, but the cooling table ends at 9 minutes.")
+  })
+}
+
 test "bad input exits with 2, and prints no report" with scenarios {
   with_tool(() => {
     expect run_command("x")
