@@ -65,14 +65,15 @@ pub fn find(job: Job) -> List<Obstacle> {
   }
 
   // None is left out, except that spoilage is only blamed when nothing else is in the way.
+  claim result.has(:table_ends_on_the_road) == (job.cooling.temperature_at(job.haul_time) is none)
+  claim result.any(obstacle => obstacle is :arrives_cold(_))
+    == ((job.cooling.temperature_at(job.haul_time) else job.cooling.last().temperature)
+      < job.laying_temperature)
   claim result.has(:slow_plant) == is_plant_slow(job)
   claim result.any(obstacle => obstacle is :too_few_trucks(_))
     == (job.capacity * job.max_trucks < job.total
       and job.max_trucks * laying_time(job.capacity) < job.round_trip()
       and job.max_trucks * job.loading_time < job.round_trip())
-  claim result.any(obstacle => obstacle is :arrives_cold(_) | :table_ends_on_the_road)
-    == not (job.cooling.temperature_at(job.haul_time) is some(degrees)
-      and degrees >= job.laying_temperature)
 
   var obstacles = List<Obstacle>()
   last_row = job.cooling.last()
