@@ -189,8 +189,9 @@ test "loads that only outlast the cooling table aren't said to have cooled" with
 
 test "a table that ends on the road is named, even if its last row is too cold" with scenarios {
   with_tool(() => {
-    expect verdict_of(Sample { haul: 30, table_minutes: 9, hot_minutes: 8 })
-      .contains("- The haul takes 30 minutes, but the cooling table ends at 9 minutes.")
+    verdict = verdict_of(Sample { haul: 30, table_minutes: 9, hot_minutes: 8 })
+    expect verdict.contains("- The mix is down to 141 degrees or less by the time that it arrives")
+    expect verdict.contains("- The haul takes 30 minutes, but the cooling table ends at 9 minutes.")
   })
 }
 

@@ -78,11 +78,8 @@ pub fn find(job: Job) -> List<Obstacle> {
   var obstacles = List<Obstacle>()
   last_row = job.cooling.last()
   hottest = job.cooling.temperature_at(job.haul_time) else last_row.temperature
-  if hottest < job.laying_temperature {
-    obstacles.push(:arrives_cold(hottest))
-  } else if last_row.age < job.haul_time {
-    obstacles.push(:table_ends_on_the_road)
-  }
+  if hottest < job.laying_temperature { obstacles.push(:arrives_cold(hottest)) }
+  if last_row.age < job.haul_time { obstacles.push(:table_ends_on_the_road) }
 
   if job.loads_needed() > 1 and job.loading_time > laying_time(job.capacity) {
     obstacles.push(:slow_plant)

@@ -4,7 +4,10 @@ import ./sample_jobs { Plan, Sample }
 
 expect find(Sample { hot_minutes: 9 }.job()) == [:arrives_cold(140)]
 expect find(Sample { table_minutes: 9 }.job()) == [:table_ends_on_the_road]
-expect find(Sample { table_minutes: 9, hot_minutes: 8 }.job()) == [:arrives_cold(141)]
+
+expect find(Sample { table_minutes: 9, hot_minutes: 8 }.job())
+  == [:arrives_cold(141), :table_ends_on_the_road]
+
 expect find(Sample { loading: 11 }.job()) == [:slow_plant]
 expect find(Sample { max_trucks: 2 }.job()) == [:too_few_trucks(3)]
 expect find(Sample { hot_minutes: 10 }.job()) == [:spoils_in_queue(3)]

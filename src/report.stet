@@ -31,10 +31,13 @@ pub fn verdict(job: Job, found: Search) -> Text {
 
 fn explain(job: Job, obstacle: Obstacle) -> Text {
   match obstacle {
-    :arrives_cold(degrees) => """
-      The mix is down to {brief(degrees)} degrees by the time that it arrives, which is below the
-      laying temperature of {brief(job.laying_temperature)}. Every load is rejected.
+    :arrives_cold(degrees) => {
+      or_less = if job.cooling.last().age < job.haul_time { " or less" } else { "" }
       """
+        The mix is down to {brief(degrees)} degrees{or_less} by the time that it arrives, which is
+        below the laying temperature of {brief(job.laying_temperature)}. Every load is rejected.
+        """
+    }
     :table_ends_on_the_road => """
       The haul takes {minutes(job, job.haul_time)}, but the cooling table ends at
       {minutes(job, job.cooling.last().age)}. Every load is rejected.
