@@ -1,6 +1,10 @@
 # Notes
 
 ## Open questions about the spec
+- **Should the plant pace its trucks to suit the paver?** We assume not. It sends them as fast as it
+  can, so the first loads queue, and that can change the answer. At a laying temperature of 140, the
+  example takes 7 trucks and wastes 80 tons, and at 145 no fleet works. With a truck sent every 8
+  minutes, 5 would do in both cases, and waste nothing.
 - **May the paver put off its start to let a queue build up?** We assume not. It starts as soon as
   the first load arrives. So a plant that loads more slowly than the paver lays never works, even
   on a short job that a head start would carry.
@@ -8,10 +12,18 @@
   laid and the paver never stops. The report always shows the rejected tons.
 - **When does "minutes since loading" start?** We count from when loading ends.
 - **How hot is a load that's older than the cooling table's last row?** Nobody knows, so we take
-  the safe side: it's rejected, and the report says that the table ran out.
+  the safe side, and it's rejected. The report says that the table ran out, unless that happened in
+  the queue and the last row is already too cold.
 - **Should "why" also warn of trouble that would come after the planner's fix?** We assume not.
   Spoilage in the queue is named only if the mix arrives hot, and the plant and the limit's trucks
-  could keep up. So a planner who raises the limit as told may then learn that loads spoil.
+  could keep up. So a planner who raises the limit as told may then learn that loads spoil. At a
+  laying temperature of 145 and a limit of 4, the example "needs at least 5 trucks", but no number
+  of them works.
+- **Should a number with three decimals be refused, even if it ends in 0?** We assume not, so
+  "390.000" is 390. But a planner who writes "1.200" for twelve hundred gets a report on 1.2 tons.
+- **Should a job that's far too large be refused?** We assume not, as the spec gives no limit. But a
+  slip in the units can make one: 20 million loads take about 3 GB. And with no loading time, mix
+  that can't wait and a limit of 1,000 trucks, a job of 1,000 loads takes half a minute.
 
 ## Rules that must always hold
 1. A load that's below the laying temperature at its turn is never laid, and a load that's hot
@@ -39,7 +51,8 @@
 - The search ends before the limit once the plant never waits for a truck, and says that larger
   fleets do the same.
 - Times are printed to the nearest hundredth of a minute, but stopped time is rounded up, so a stop
-  never shows as 0. Temperatures are rounded down.
+  never shows as 0. Temperatures are rounded down, and so is the laying time that a slow plant is
+  compared with.
 - The timeline is scaled to at most three bands of 60 columns. A short stage may not show in it,
   but a stop or a rejection always marks its column.
 - A job has no size limit, except that one whose times or tons could overflow 64 bits is refused.
