@@ -36,7 +36,6 @@ proof fn hot_mix_is_laid(job: Job, fleet: Int, loads: [Load]) {
   if loads.size > 1 {
     earlier = loads[..loads.size - 1]
     hot_mix_is_laid(job, fleet, earlier)
-    mul_monotonic(settled(earlier), job.loads_needed() - 1, job.capacity.units)
     last = loads[loads.size - 1]
     if last.turn == last.arrives {
       gives_one_answer(job.cooling, job.haul_time, loads[0].temperature, last.temperature)
