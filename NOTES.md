@@ -23,7 +23,7 @@
   "390.000" is 390. But a planner who writes "1.200" for twelve hundred gets a report on 1.2 tons.
 - **Should a job that's far too large be refused?** We assume not, as the spec gives no limit. But a
   slip in the units can make one: 20 million loads take about 3 GB. And with no loading time, mix
-  that can't wait and a limit of 1,000 trucks, a job of 1,000 loads takes half a minute.
+  that can't wait and a limit of 1,000 trucks, a job of 1,000 loads takes about ten seconds.
 
 ## Rules that must always hold
 1. A load that's below the laying temperature at its turn is never laid, and a load that's hot
