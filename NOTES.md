@@ -1,19 +1,6 @@
 # Notes
 
 ## Open questions about the spec
-- **Should the plant pace its trucks to suit the paver?** We assume not. It sends them as fast as it
-  can, so the first loads queue, and that can change the answer. At a laying temperature of 140, the
-  example takes 7 trucks and wastes 80 tons, and at 145 no fleet works. With a truck sent every 8
-  minutes, 5 would do in both cases, and waste nothing.
-- **May the paver put off its start to let a queue build up?** We assume not. It starts as soon as
-  the first load arrives. So a plant that loads more slowly than the paver lays never works, even
-  on a short job that a head start would carry.
-- **Does a fleet "work" if some of its loads are rejected?** We assume so, if all the tonnage is
-  laid and the paver never stops. The report always shows the rejected tons.
-- **When does "minutes since loading" start?** We count from when loading ends.
-- **How hot is a load that's older than the cooling table's last row?** Nobody knows, so we take
-  the safe side, and it's rejected. The report says that the table ran out, unless that happened in
-  the queue and the last row is already too cold.
 - **Should "why" also warn of trouble that would come after the planner's fix?** We assume not.
   Spoilage in the queue is named only if the mix arrives hot, and the plant and the limit's trucks
   could keep up. So a planner who raises the limit as told may then learn that loads spoil. At a
@@ -21,9 +8,6 @@
   of them works.
 - **Should a number with three decimals be refused, even if it ends in 0?** We assume not, so
   "390.000" is 390. But a planner who writes "1.200" for twelve hundred gets a report on 1.2 tons.
-- **Should a job that's far too large be refused?** We assume not, as the spec gives no limit. But a
-  slip in the units can make one: 20 million loads take about 3 GB. And with no loading time, mix
-  that can't wait and a limit of 1,000 trucks, a job of 1,000 loads takes about ten seconds.
 
 ## Rules that must always hold
 1. A load that's below the laying temperature at its turn is never laid, and a load that's hot
@@ -39,6 +23,14 @@
 7. Every job that's accepted gets a report, if there's memory for it.
 
 ## Other rules that a user would notice
+- The plant sends each truck as soon as it can. It doesn't pace them to suit the paver, so the first
+  loads queue, and may spoil.
+- The paver starts when the first load arrives. So a plant that loads more slowly than the paver
+  lays never works, on any job of more than one load.
+- A fleet may work although some of its loads are rejected. The report shows the rejected tons.
+- Cooling counts from the end of loading.
+- A load that's older than the cooling table is rejected. The report says that the table ran out,
+  unless that happened in the queue and the last row is already too cold.
 - Ties go the planner's way: a load at exactly the laying temperature is laid, and a truck that
   arrives just as the paver is free causes no stop. Any later is a stop, however brief.
 - Only the temperature at a load's turn counts, and not how it cools while it's being laid.
@@ -56,5 +48,5 @@
 - The timeline is scaled to at most three bands of 60 columns. A short stage may not show in it,
   but a stop or a rejection always marks its column.
 - A job has no size limit, except that one whose times or tons could overflow 64 bits is refused.
-  Time and memory grow with the number of loads.
+  Time and memory grow with the number of loads, rejected ones too: 20 million take about 3 GB.
 - `--trucks` changes neither the answer nor the exit code.
