@@ -19,6 +19,21 @@ fn verdict_of(sample: Sample) -> Text {
   squeezed(verdict)
 }
 
+const overlay: Str = embed "../examples/overlay.job"
+
+// The example job, with a lower limit and another laying temperature.
+fn overlay_with(max_trucks: Int, laying_temperature: Str) -> Text {
+  overlay
+    .replace("max trucks: 10", "max trucks: {max_trucks}")
+    .replace("laying temperature: 130", "laying temperature: {laying_temperature}")
+}
+
+fn expect_no_fleet(input: Str, stdout: Str, options: Str = "") {
+  with_tool(() => {
+    expect run_command("- {options}", input: input) == CommandResult { exit_code: 1, stdout }
+  })
+}
+
 test "the whole report for a job that works" with scenarios {
   expected = """
     The smallest fleet that keeps the paver moving is 3 trucks.
@@ -138,6 +153,34 @@ test "a slow plant isn't taken for a shortage of trucks" with scenarios {
         + "30 minutes, so this job needs at least 2 trucks."
     )
   })
+}
+
+const also_spoils: Str = embed "golden/also_spoils.txt"
+const also_spoils_with_7_shown: Str = embed "golden/also_spoils_with_7_shown.txt"
+const also_outlasts_the_table: Str = embed "golden/also_outlasts_the_table.txt"
+const only_too_few: Str = embed "golden/only_too_few.txt"
+const too_few_and_slow_plant: Str = embed "golden/too_few_and_slow_plant.txt"
+
+test "if the trucks that are asked for won't do either, the report says so" with scenarios {
+  expect_no_fleet(overlay_with(4, "145"), also_spoils)
+}
+
+test "showing a fleet that works doesn't change the reasons" with scenarios {
+  expect_no_fleet(overlay_with(3, "140"), also_spoils_with_7_shown, "--trucks 7")
+}
+
+test "a short table is noted even if only the fleet that's asked for outlasts it" with scenarios {
+  (settings, _) = overlay_with(4, "130").cut_text("after 20")
+  expect_no_fleet("{settings}after 28 minutes: 143\n", also_outlasts_the_table)
+}
+
+test "nothing is added if the trucks that are asked for will do" with scenarios {
+  expect_no_fleet(overlay_with(4, "137.5"), only_too_few)
+}
+
+test "nothing is added if the plant is too slow as well" with scenarios {
+  input = overlay_with(2, "145").replace("loading minutes: 4", "loading minutes: 30")
+  expect_no_fleet(input, too_few_and_slow_plant)
 }
 
 test "every reason is printed, with its decimals" with scenarios {

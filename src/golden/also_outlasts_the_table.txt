@@ -1,0 +1,42 @@
+No fleet within the limit of 4 trucks keeps the paver moving.
+- There are too few trucks. A round trip takes 39 minutes, and a load lasts the
+  paver 8 minutes, so this job needs at least 5 trucks.
+- Loads also outlast the cooling table in the queue. Even with 5 trucks, 20 tons
+  are rejected, and the paver stops. Raise the limit to see whether a larger
+  fleet works.
+The paver is stopped for the least time with 4 trucks.
+
+Note: some loads were rejected only because they were older than the cooling
+table, which ends at 28 minutes. A longer table may change these results.
+
+Trucks  Paver           Stopped  Rejected  Longest wait  Finish
+                          (min)    (tons)         (min)   (min)
+     1  stops 19 times   589.00      0.00          0.00  764.00
+     2  stops 9 times    207.00      0.00          4.00  382.00
+     3  stops 6 times     90.00      0.00          8.00  265.00
+     4  stops 4 times     28.00      0.00         12.00  203.00
+
+With 4 trucks, the paver stops 4 times, for 28 minutes in all. It starts at
+minute 19 and finishes at minute 203.
+  Laid       390.00  tons
+  Rejected     0.00  tons
+  Left over   10.00  tons
+  Loaded     400.00  tons, in 20 loads
+
+Timeline, at 2 minutes to a column
+Paver:  # laying   ! stopped
+Trucks: L loading  > hauling  . queuing  U unloading  X rejected  < returning
+
+Minute   |0        |20       |40       |60       |80       |100
+Paver              ################!!!################!!!!###########
+Truck 1  LL>>>>>>>>UUUU<<<<<<LL>>>>>>>UUUU<<<<<<LL>>>>>>>>UUUU<<<<<<L
+Truck 2    LL>>>>>>>>..UUUU<<<<<<LL>>>>>>>UUUU<<<<<<LL>>>>>>>>UUUU<<<
+Truck 3      LL>>>>>>>>....UUUU<<<<<<LL>>>>>>>UUUU<<<<<<LL>>>>>>>>UUU
+Truck 4        LL>>>>>>>>......UUUU<<<<<<LL>>>>>>>UUUU<<<<<<LL>>>>>>>
+
+Minute   |120      |140      |160      |180      |200
+Paver    #####!!!################!!!!##############
+Truck 1  L>>>>>>>UUUU<<<<<<LL>>>>>>>>UUUU<<<<<<
+Truck 2  <<<LL>>>>>>>UUUU<<<<<<LL>>>>>>>>UUUU<<<<<<
+Truck 3  U<<<<<<LL>>>>>>>UUUU<<<<<<LL>>>>>>>>UUUU<<<<<<
+Truck 4  >UUUU<<<<<<LL>>>>>>>UUUU<<<<<<LL>>>>>>>>UU<<<<<<
