@@ -348,3 +348,29 @@ test "realistic jobs' reports have the model's figures" with scenarios {
     for plan in realistic_jobs() { expect_the_models_report(plan, none) }
   })
 }
+
+// The number of trucks that the report asks for, if too few trucks is its only reason.
+fn advised_fleet(plan: Plan) -> Int? {
+  stdout = run_command("-", input: plan.text()).stdout
+  if stdout.count("\n- ") != 1 { return none }
+  printed = squeezed(stdout)
+  advice = try printed.cut_text("needs at least ").1
+  advice.cut(' ').0.to_int() else panic("the advice has no number")
+}
+
+fn expect_the_advice_to_work(plan: Plan) {
+  fleet = advised_fleet(Plan { ..plan, max_trucks: 1 }) else return
+  ran = run_command("-", input: Plan { ..plan, max_trucks: fleet }.text())
+  expect ran.exit_code == 0 and ran.stdout.contains("keeps the paver moving is {fleet} trucks.")
+}
+
+test "any realistic job that's only short of trucks works with those asked for" (seed: u64)
+    with scenarios {
+  with_tool(() => expect_the_advice_to_work(draw_plan(seed)))
+}
+
+test "realistic jobs that are only short of trucks work with those asked for" with scenarios {
+  with_tool(() => {
+    for plan in realistic_jobs() { expect_the_advice_to_work(plan) }
+  })
+}

@@ -64,6 +64,11 @@ pub fn find(job: Job) -> List<Obstacle> {
     }
   }
 
+  // A planner who's only told to get more trucks can count on that many.
+  claim if result is [:too_few_trucks(fewest)] {
+    if simulate(job, fewest) returns run { is_paved_without_stopping(job, run.loads) }
+  }
+
   // None is left out, except that spoilage is only blamed when nothing else is in the way.
   claim result.has(:table_ends_on_the_road) == (job.cooling.temperature_at(job.haul_time) is none)
   claim result.any(obstacle => obstacle is :arrives_cold(_))
