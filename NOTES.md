@@ -1,11 +1,6 @@
 # Notes
 
 ## Open questions about the spec
-- **Should "why" also warn of trouble that would come after the planner's fix?** We assume not.
-  Spoilage in the queue is named only if the mix arrives hot, and the plant and the limit's trucks
-  could keep up. So a planner who raises the limit as told may then learn that loads spoil. At a
-  laying temperature of 145 and a limit of 4, the example "needs at least 5 trucks", but no number
-  of them works.
 - **Should a number with three decimals be refused, even if it ends in 0?** We assume not, so
   "390.000" is 390. But a planner who writes "1.200" for twelve hundred gets a report on 1.2 tons.
 
@@ -17,10 +12,12 @@
 3. A fleet that's said to work lays the whole job, and the paver never stops once it has started.
 4. No smaller fleet works than the one reported, and it's within my limit.
 5. If I'm told that no fleet works, none within my limit does, and I'm told why. Each reason is
-   true.
+   true, and so are its figures.
 6. The schedule could really be driven: no truck is in two places, and the plant and the paver
    each serve one truck at a time.
 7. Every job that's accepted gets a report, if there's memory for it.
+8. If too few trucks is the only reason that I'm given, and I raise my limit to the number named,
+   that fleet works.
 
 ## Other rules that a user would notice
 - The plant sends each truck as soon as it can. It doesn't pace them to suit the paver, so the first
@@ -36,8 +33,12 @@
 - Only the temperature at a load's turn counts, and not how it cools while it's being laid.
 - Mix that's too cold on arrival isn't ordered again, since the next load would be no warmer. The
   job's loads are all sent once, and all rejected.
-- If no fleet works, the report lists every reason, with spoilage as in the open question above. It
-  shows the fleet that stops the paver for the least time, or the smallest of those that tie.
+- If no fleet works, the report lists every reason, except that loads in the queue aren't blamed
+  if the plant is too slow, the mix arrives cold or the table ends on the road. It shows the fleet
+  that stops the paver for the least time, or the smallest of those that tie.
+- If too few trucks would be the only reason, the fleet that it names is simulated, though it's over
+  the limit. If that fails too, a second reason gives the tons that it rejects, and they count toward
+  the note about a short table. That fleet gets no row in the comparison.
 - If the plant is too slow, trucks are only called too few when they can't keep up even with it.
   A faster plant may then need more of them.
 - The search ends before the limit once the plant never waits for a truck, and says that larger
@@ -49,4 +50,4 @@
   but a stop or a rejection always marks its column.
 - A job has no size limit, except that one whose times or tons could overflow 64 bits is refused.
   Time and memory grow with the number of loads, rejected ones too: 20 million take about 3 GB.
-- `--trucks` changes neither the answer nor the exit code.
+- No option changes the answer, the reasons or the exit code.

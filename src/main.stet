@@ -6,6 +6,7 @@ import io
 import system
 import ./job { Fleet, Job }
 import ./job_file
+import ./obstacles { Obstacle }
 import ./report
 import ./search { Search }
 import ./simulation { simulate }
@@ -37,8 +38,12 @@ fn full_report(job: Job, found: Search, options: Options) -> Text {
   fleet = options.trucks else found.best()
   run = simulate(job, fleet)
   tally = Tally.of(job, run.loads)
-  var sections: List<Text> = [report.verdict(job, found)]
-  if report.table_warning(job, found.tallies + [tally]) is some(warning) { sections.push(warning) }
+  reasons: List<Obstacle> = if found.smallest is none { obstacles.find(job) } else { [] }
+  var sections: List<Text> = [report.verdict(job, found, reasons)]
+  if report.table_warning(job, found.tallies + [tally], reasons) is some(warning) {
+    sections.push(warning)
+  }
+
   sections.push(report.comparison(job, found))
   sections.push(report.account(job, fleet, tally))
   sections.push(timeline.draw(job, run))

@@ -178,6 +178,15 @@ test "nothing is added if the trucks that are asked for will do" with scenarios 
   expect_no_fleet(overlay_with(4, "137.5"), only_too_few)
 }
 
+test "a table that's just long enough for the fleet that's asked for isn't noted" with scenarios {
+  with_tool(() => {
+    // The third truck's load is 26 minutes old at its turn.
+    stdout = run_sample(Sample { table_minutes: 26, max_trucks: 1 }).stdout
+    expect stdout.contains("needs at least 3 trucks.\nThe paver") and not stdout.contains("Note")
+    expect run_sample(Sample { table_minutes: 25, max_trucks: 1 }).stdout.contains("Note")
+  })
+}
+
 test "nothing is added if the plant is too slow as well" with scenarios {
   input = overlay_with(2, "145").replace("loading minutes: 4", "loading minutes: 30")
   expect_no_fleet(input, too_few_and_slow_plant)
@@ -290,7 +299,8 @@ test "numbers near the edge of an Int are either refused or reported, with no ov
 
         found = search.search(job, :every_fleet)
         expect report.load_list(job, simulate(job, 1)).size > 0
-        expect report.verdict(job, found).size > 0 and report.comparison(job, found).size > 0
+        expect report.verdict(job, found, obstacles.find(job)).size > 0
+        expect report.comparison(job, found).size > 0
         for fleet in 1..=found.tallies.size {
           expect report.account(job, fleet, found.tallies[fleet - 1]).contains("Loaded")
           expect timeline.draw(job, simulate(job, fleet)).starts_with("Timeline")
@@ -315,7 +325,17 @@ fn expect_the_models_report(plan: Plan, chosen: Int?) {
   expect printed.contains(" But ") == (stories[best - 1].works and stories[best - 1].rejected > 0)
   expect printed.contains("least time with {best.with_noun("truck")}.")
     == (stories[best - 1].stops > 0)
-  expect printed.contains("Note:") == model_report.needs_a_longer_table(plan, stories + [story])
+
+  var quoted = stories + [story]
+  if model_report.advice_that_fails(plan) is some((advised, trial)) {
+    expect printed.contains(model_report.second_reason(plan, advised, trial))
+    quoted.push(trial)
+  } else {
+    expect not printed.contains("Loads also")
+  }
+
+  expect printed.count("Note:")
+    == if model_report.needs_a_longer_table(plan, quoted) { 1 } else { 0 }
   if plan.cooling.all(row => row.degrees >= plan.laying_temperature) {
     for blame in ["cool too much", "spoil", "below"] { expect not printed.contains(blame) }
   } else {

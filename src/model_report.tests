@@ -45,6 +45,30 @@ pub fn headline(plan: Plan, fleet: Int, best: Story) -> Text {
   "{answer} But {short(best.rejected.units)} tons {fate}"
 }
 
+// The fleet that's asked for and its run, if the limit is too low for it and it fails as well. It's
+// the smallest that would work if mix didn't cool.
+pub fn advice_that_fails(plan: Plan) -> (Int, Story)? {
+  never_cools = plan.without_cooling()
+  for fleet in 1..=model.play(never_cools, 1).deliveries.size {
+    if not model.play(never_cools, fleet).works { continue }
+
+    story = model.play(plan, fleet)
+    return if fleet > plan.max_trucks and story.stops > 0 { (fleet, story) } else { none }
+  }
+
+  none
+}
+
+// From the end of "too few trucks" to the sentence after the reasons.
+pub fn second_reason(plan: Plan, fleet: Int, story: Story) -> Text {
+  fate = if needs_a_longer_table(plan, [story]) { "outlast the cooling table" } else { "spoil" }
+  squeezed("""
+    needs at least {fleet} trucks. - Loads also {fate} in the queue. Even with {fleet} trucks,
+    {short(story.rejected.units)} tons are rejected, and the paver stops. Raise the limit to see
+    whether a larger fleet works. The paver is stopped
+    """)
+}
+
 // A fleet's row in the comparison, after its number.
 pub fn row(story: Story) -> Text {
   stopped = figure(story.stopped_minutes.hundredths_above())

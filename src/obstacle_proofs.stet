@@ -3,7 +3,6 @@ part of obstacles
 
 import ./cooling { gives_one_answer }
 import ./simulation { is_a_run, is_prompt, is_whole_run, run_is_prompt }
-import ./tally { laid_loads }
 
 // Each load's turn comes as the one before it leaves. Unlike a stop, this counts rejected loads
 // too.
@@ -40,6 +39,30 @@ proof fn works_if_it_never_idles(job: Job, fleet: Int, loads: [Load]) {
     spoiled_loads_hide_no_stop(loads)
     tally.laid_loads_add_up(job, loads)
   }
+}
+
+proof fn no_stop_means_no_gap(accepted: [Load]) {
+  claim if stop_lengths(accepted).size == 0 {
+    every i in 1..accepted.size { accepted[i].turn <= accepted[i - 1].leaves_paver }
+  }
+
+  if accepted.size > 1 { no_stop_means_no_gap(accepted[..accepted.size - 1]) }
+}
+
+// If the first load is laid, a load can only be rejected in the queue, and a run only fail by a
+// stop.
+proof fn hot_mix_fails_in_the_queue(job: Job, fleet: Int, loads: [Load]) {
+  require fleet >= 1,
+    is_a_run(job, loads),
+    is_whole_run(job, fleet, loads),
+    not loads[0].is_rejected
+
+  claim every load in loads { load.is_rejected == spoils(load) }
+  claim is_paved_without_stopping(job, loads) or stop_lengths(laid_loads(loads)).size > 0
+
+  run_is_prompt(job, fleet, loads)
+  tally.laid_loads_add_up(job, loads)
+  no_stop_means_no_gap(laid_loads(loads))
 }
 
 // If the paver never idles, no load's turn is later than if every load before it were laid in full.
@@ -155,8 +178,15 @@ proof fn obstacles_decide_the_run(job: Job, fleet: Int, loads: [Load]) {
   }
 }
 
-// What `find` has seen in the job when it lists an obstacle.
-spec fn applies(job: Job, obstacle: Obstacle) -> Bool {
+// The plant is fast enough, and a load that never waits is hot enough.
+spec fn can_be_supplied(job: Job) -> Bool {
+  not is_plant_slow(job)
+    and job.cooling.temperature_at(job.haul_time) is some(degrees)
+    and degrees >= job.laying_temperature
+}
+
+// What `find` has seen in the job, or in this fleet's run, when it lists an obstacle.
+spec fn applies(job: Job, fleet: Int, loads: [Load], obstacle: Obstacle) -> Bool {
   on_arrival = job.cooling.temperature_at(job.haul_time)
   match obstacle {
     :arrives_cold(degrees) => degrees < job.laying_temperature
@@ -164,25 +194,33 @@ spec fn applies(job: Job, obstacle: Obstacle) -> Bool {
     :table_ends_on_the_road => on_arrival is none
     :slow_plant => is_plant_slow(job)
     :too_few_trucks(fewest) => fewest == fewest_trucks(job) and fewest > job.max_trucks
-    :spoils_in_queue(fewest) => fewest == fewest_trucks(job)
-      and fewest <= job.max_trucks
-      and not is_plant_slow(job)
-      and on_arrival is some(degrees)
-      and degrees >= job.laying_temperature
+    :spoils_in_queue(fewest) =>
+      fewest == fewest_trucks(job) and fewest <= job.max_trucks and can_be_supplied(job)
+    :also_spoils(fewest, rejected) => fewest == fewest_trucks(job)
+      and can_be_supplied(job)
+      and if fleet == fewest {
+        not is_paved_without_stopping(job, loads)
+          and rejected.units == job.capacity.units * loads.count(load => load.is_rejected)
+      }
   }
 }
 
 proof fn is_borne_out(job: Job, fleet: Int, loads: [Load], obstacles: [Obstacle]) {
   require fleet >= 1, is_a_run(job, loads), is_whole_run(job, fleet, loads)
-  require every obstacle in obstacles { applies(job, obstacle) }
+  require every obstacle in obstacles { applies(job, fleet, loads, obstacle) }
 
   claim every obstacle in obstacles { bears_out(job, fleet, loads, obstacle) }
 
   obstacles_decide_the_run(job, fleet, loads)
+  if not loads[0].is_rejected { hot_mix_fails_in_the_queue(job, fleet, loads) }
 }
 
 proof fn are_borne_out(job: Job, obstacles: [Obstacle]) {
-  require every obstacle in obstacles { applies(job, obstacle) }
+  require every fleet: Fleet {
+    if simulate(job, fleet) returns run {
+      every obstacle in obstacles { applies(job, fleet, run.loads, obstacle) }
+    }
+  }
 
   claim every fleet: Fleet {
     if simulate(job, fleet) returns run {

@@ -4,15 +4,16 @@ part obstacle_proofs
 import ./job { Fleet, Job, laying_time }
 import ./search
 import ./simulation { Load, ever_waits_for_a_truck, simulate, spoils }
-import ./tally { is_paved_without_stopping }
-import ./units { Degrees }
+import ./tally { Tally, is_paved_without_stopping, laid_loads, stop_lengths }
+import ./units { Degrees, Tons }
 
 pub type Obstacle =
-  | arrives_cold(Degrees)   // Even a load that never waits is no hotter than this.
-  | table_ends_on_the_road  // The cooling table is shorter than the haul.
-  | slow_plant              // A load takes longer to fill than to lay.
-  | too_few_trucks(Fleet)   // It takes at least this many, which is over the limit.
-  | spoils_in_queue(Fleet)  // This many trucks would do, if mix didn't cool as it waits.
+  | arrives_cold(Degrees)     // Even a load that never waits is no hotter than this.
+  | table_ends_on_the_road    // The cooling table is shorter than the haul.
+  | slow_plant                // A load takes longer to fill than to lay.
+  | too_few_trucks(Fleet)     // It takes at least this many, which is over the limit.
+  | spoils_in_queue(Fleet)    // This many trucks would do, if mix didn't cool as it waits.
+  | also_spoils(Fleet, Tons)  // Even the fleet that's asked for fails, and rejects this much.
 
 // The fewest trucks that could keep up with the paver, or with the plant if that's slower: enough
 // to last one round trip, or to carry the whole job in one trip each.
@@ -49,6 +50,13 @@ pub spec fn bears_out(job: Job, fleet: Int, loads: [Load], obstacle: Obstacle) -
       } else {
         loads.first()?.is_rejected == false and (works or any load in loads { spoils(load) })
       }
+    :also_spoils(fewest, rejected) => if fleet == fewest {
+      rejected > 0
+        and rejected.units == job.capacity.units * loads.count(load => load.is_rejected)
+        and (every load in loads { load.is_rejected == spoils(load) })
+        and stop_lengths(laid_loads(loads)).size > 0
+        and not works
+    }
   }
 }
 
@@ -67,6 +75,11 @@ pub fn find(job: Job) -> List<Obstacle> {
   // A planner who's only told to get more trucks can count on that many.
   claim if result is [:too_few_trucks(fewest)] {
     if simulate(job, fewest) returns run { is_paved_without_stopping(job, run.loads) }
+  }
+
+  // The warning about that fleet comes straight after it's named, and beside no other reason.
+  claim if result.any(obstacle => obstacle is :also_spoils(_, _)) {
+    result is [:too_few_trucks(fewest), :also_spoils(tried, _)] and tried == fewest
   }
 
   // None is left out, except that spoilage is only blamed when nothing else is in the way.
@@ -93,8 +106,14 @@ pub fn find(job: Job) -> List<Obstacle> {
   fewest = fewest_trucks(job)
   if fewest > job.max_trucks { obstacles.push(:too_few_trucks(fewest)) }
 
-  // Otherwise the plant and the trucks could keep up, so only rejected loads can stop the paver.
-  if obstacles.is_empty() { obstacles.push(:spoils_in_queue(fewest)) }
+  if obstacles.is_empty() {
+    // The plant and the trucks could keep up, so only rejected loads can stop the paver.
+    obstacles.push(:spoils_in_queue(fewest))
+  } else if obstacles is [:too_few_trucks(_)] {
+    // The planner will hire this fleet, and the search never tried it.
+    trial = Tally.of(job, simulate(job, fewest).loads)
+    if not trial.works { obstacles.push(:also_spoils(fewest, trial.rejected)) }
+  }
 
   proof are_borne_out(job, obstacles)
   obstacles

@@ -43,6 +43,10 @@ fn expect_true_obstacles(plan: Plan) {
         expect works(never_cools, fewest) and not works(never_cools, fewest - 1)
         for fleet in fewest..=plan.max_trucks { expect model.play(plan, fleet).rejected > 0 }
       }
+      :also_spoils(fewest, rejected) => {
+        story = model.play(plan, fewest)
+        expect works(never_cools, fewest) and story.stops > 0 and story.rejected == rejected
+      }
     }
   }
 }
@@ -73,9 +77,11 @@ test "the realistic jobs meet every obstacle" {
   expect met.has(:table_ends_on_the_road) and met.has(:slow_plant)
   expect met.any(obstacle => obstacle is :too_few_trucks(_))
   expect met.any(obstacle => obstacle is :spoils_in_queue(_))
+  expect met.any(obstacle => obstacle is :also_spoils(_, _))
 }
 
-test "spoilage isn't named until the limit is high enough to supply the paver" {
-  expect find(Sample { hot_minutes: 10, max_trucks: 2 }.job()) == [:too_few_trucks(3)]
+test "spoilage is named whether or not the limit is high enough to supply the paver" {
+  expect find(Sample { hot_minutes: 10, max_trucks: 2 }.job())
+    == [:too_few_trucks(3), :also_spoils(3, 140)]
   expect find(Sample { hot_minutes: 10, max_trucks: 3 }.job()) == [:spoils_in_queue(3)]
 }

@@ -11,7 +11,7 @@ import ./units { Ticks }
 const page_width = 80.0
 
 // The smallest fleet that works, or else why there's none.
-pub fn verdict(job: Job, found: Search) -> Text {
+pub fn verdict(job: Job, found: Search, reasons: [Obstacle]) -> Text {
   if found.smallest is some(fleet) {
     answer = "The smallest fleet that keeps the paver moving is {trucks(fleet)}.\n"
     rejected = found.tallies[fleet - 1].rejected
@@ -21,7 +21,7 @@ pub fn verdict(job: Job, found: Search) -> Text {
   }
 
   var text = "No fleet within the limit of {trucks(job.max_trucks)} keeps the paver moving.\n"
-  for obstacle in obstacles.find(job) { text += paragraph(explain(job, obstacle), bullet: "- ") }
+  for obstacle in reasons { text += paragraph(explain(job, obstacle), bullet: "- ") }
   if found.tallies[found.best() - 1].start is not none {
     text += "The paver is stopped for the least time with {trucks(found.best())}.\n"
   }
@@ -50,14 +50,19 @@ fn explain(job: Job, obstacle: Obstacle) -> Text {
       There are too few trucks. A round trip takes {minutes(job, job.round_trip())}, and
       {pace(job)}, so this job needs at least {trucks(fewest)}.
       """
-    :spoils_in_queue(fewest) => {
-      fate = if is_hot_to_the_end(job) { "outlast the cooling table" } else { "spoil" }
+    :spoils_in_queue(fewest) => """
+      Loads {queue_fate(job)} in the queue. It takes {trucks(fewest)} to supply the paver, but from
+      there up to the limit, loads wait so long that they're rejected, and the paver runs out of mix.
       """
-        Loads {fate} in the queue. It takes {trucks(fewest)} to supply the paver, but from there up
-        to the limit, loads wait so long that they're rejected, and the paver runs out of mix.
-        """
-    }
+    :also_spoils(fewest, rejected) => """
+      Loads also {queue_fate(job)} in the queue. Even with {trucks(fewest)}, {brief(rejected)} tons
+      are rejected, and the paver stops. Raise the limit to see whether a larger fleet works.
+      """
   }
+}
+
+fn queue_fate(job: Job) -> Text {
+  if is_hot_to_the_end(job) { "outlast the cooling table" } else { "spoil" }
 }
 
 // What the trucks have to keep up with, which is the slower of the plant and the paver.
@@ -148,10 +153,13 @@ pub fn load_list(job: Job, run: Run) -> Text {
   unicode.format_table(rows, List.filled(rows[0].size, unicode.Align.right))
 }
 
-// Warns if any of these runs rejected a load that, for all the table says, was hot enough.
-pub fn table_warning(job: Job, tallies: [Tally]) -> Text? {
+// Warns if any of these runs, or one that a reason quotes, rejected a load that was hot enough for
+// all the table says.
+pub fn table_warning(job: Job, tallies: [Tally], reasons: [Obstacle]) -> Text? {
   if not is_hot_to_the_end(job) { return none }
-  if tallies.all(tally => tally.loads_past_table == 0) { return none }
+  is_outlasted = tallies.any(tally => tally.loads_past_table > 0)
+    or reasons.any(obstacle => obstacle is :also_spoils(_, _))
+  if not is_outlasted { return none }
   paragraph("""
     Note: some loads were rejected only because they were older than the cooling table, which ends
     at {minutes(job, job.cooling.last().age)}. A longer table may change these results.

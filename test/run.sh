@@ -33,6 +33,12 @@ expect_exit 0 "$PROGRAM" long.job --all
 expect_text out 'keeps the paver moving is 5 trucks'
 expect_text out 'in 100,000 loads'
 
+# The fleet that's asked for is over the limit, and has to be simulated as well.
+sed 's/temperature: 130/temperature: 145/; s/max trucks: 10/max trucks: 4/' long.job > spoils.job
+expect_exit 1 "$PROGRAM" spoils.job --trucks 5
+expect_text out 'Even with 5 trucks, 1,333,320 tons are'
+expect_text out 'Rejected   1,333,320.00  tons'
+
 # The plant is too slow, and the limit is far too high to try every fleet.
 sed 's/loading minutes: 4/loading minutes: 9/; s/max trucks: 10/max trucks: 1000000000/' \
   long.job > slow.job
