@@ -130,3 +130,15 @@ pub proof fn spoilage_is_real(job: Job, extent: search.Extent, fewest: Fleet, fl
     }
   }
 }
+
+// The fleet that's asked for still works once the planner has raised the limit to match.
+pub proof fn raising_the_limit_works(job: Job, fewest: Fleet) {
+  spec raised = Job { ..job, max_trucks: fewest }
+  claim if simulate(job, fewest) returns _ and simulate(raised, fewest) returns run {
+    if find(job) == [:too_few_trucks(fewest)] { is_paved_without_stopping(raised, run.loads) }
+  }
+
+  if simulate(job, fewest) returns trial and simulate(raised, fewest) returns run {
+    simulation.limit_changes_nothing(job, fewest, fewest, trial.loads, run.loads)
+  }
+}
