@@ -259,6 +259,30 @@ test "bad input exits with 2, and prints no report" with scenarios {
   })
 }
 
+fn unreadable(line: Int, number: Str) -> CommandResult {
+  advice = "use at most two decimals, and no commas or units"
+  CommandResult {
+    exit_code: 2,
+    stderr: "asphalt: line {line}: can't read \"{number}\" as a number: {advice}\n",
+  }
+}
+
+test "a third decimal is refused, even if it's 0" with scenarios {
+  with_tool(() => {
+    for total in ["1.205", "1,200", "1.200", "390.000"] {
+      expect run_command("-", input: overlay.replace("390", total)) == unreadable(2, total)
+    }
+
+    input = overlay.replace("after 20", "after 20.000")
+    expect run_command("-", input: input) == unreadable(12, "20.000")
+  })
+}
+
+test "two decimals are read, and a comment may have more" with scenarios {
+  input = overlay_with(4, "137.5").replace("390", "390.00  # not 390.000")
+  expect_no_fleet(input, only_too_few)
+}
+
 test "a comment needn't be UTF-8" with scenarios {
   with_tool(() => {
     expect run_command("-", input: concat(["# ", [0xb0], "C\n", Sample {}.text()])).exit_code == 0
