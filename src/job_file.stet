@@ -67,7 +67,16 @@ fn Entries.add(edit self, line: Int, content: Str) {
   @settings[setting] = entry(line, value)
 }
 
+spec fn has_third_decimal(text: [u8]) -> Bool {
+  any i in 0..text.size - 3 {
+    text[i] == '.' and text[i + 1].is_digit() and text[i + 2].is_digit() and text[i + 3].is_digit()
+  }
+}
+
+// Every number in the file is read here.
 fn entry(line: Int, text: Str) -> Entry {
+  claim succeeds == (Number.read(text.trim()) is not none and not has_third_decimal(text.trim()))
+
   value = Number.read(text.trim()) else fail mistake(
     line,
     "can't read \"{text.trim()}\" as a number: use at most two decimals, and no commas or units",

@@ -55,6 +55,25 @@ test "a line that can't be read is named" {
   expect mistake_after("610.5", number).starts_with("1: can't read \"{number}\" as a number")
 }
 
+test "any number in the file may have two digits after its point, and no more" {
+  lines = sample.lines()
+  index = each(0..lines.size)
+  line = lines[index]
+  numbers = line.words().filter(word => word[0].is_digit()).map(word => Text(word.trim_suffix(":")))
+  for number in numbers {
+    for whole in ["", "0", "1", "+12", "-1"] {
+      for decimals in ["0", "00", "25", "000", "200", "250", "205", "0000", "5000000"] {
+        for exponent in ["", "e1", "e003"] {
+          written = "{whole}.{decimals}{exponent}"
+          message = mistake_after(line, line.replace(" {number}", " {written}"))
+          expect message.starts_with("{index + 1}: can't read \"{written}\" as a number")
+            == (decimals.size > 2)
+        }
+      }
+    }
+  }
+}
+
 test "a number that's out of range is named" {
   expect mistake_after("610.5", "0") == "1: \"total tons\" has to be more than 0"
   expect mistake_after("tons: 20", "tons: -20") == "2: \"truck tons\" has to be more than 0"
