@@ -1,8 +1,7 @@
 # Notes
 
 ## Open questions about the spec
-- **Should a number with three decimals be refused, even if it ends in 0?** We assume not, so
-  "390.000" is 390. But a planner who writes "1.200" for twelve hundred gets a report on 1.2 tons.
+None.
 
 ## Rules that must always hold
 1. A load that's below the laying temperature at its turn is never laid, and a load that's hot
@@ -18,6 +17,7 @@
 7. Every job that's accepted gets a report, if there's memory for it.
 8. If too few trucks is the only reason that I'm given, and I raise my limit to the number named,
    that fleet works.
+9. A number with a third decimal never gets a report.
 
 ## Other rules that a user would notice
 - The plant sends each truck as soon as it can. It doesn't pace them to suit the paver, so the first
@@ -28,6 +28,8 @@
 - Cooling counts from the end of loading.
 - A load that's older than the cooling table is rejected. The report says that the table ran out,
   unless that happened in the queue and the last row is already too cold.
+- Decimals are counted as they're written, whatever exponent follows. So "1.200e3" is refused, while
+  "1.2e3" and "1200e-3" are read.
 - Ties go the planner's way: a load at exactly the laying temperature is laid, and a truck that
   arrives just as the paver is free causes no stop. Any later is a stop, however brief.
 - Only the temperature at a load's turn counts, and not how it cools while it's being laid.

@@ -28,6 +28,7 @@ type Entry { line: Int, value: Number }
 type CoolingRow { minutes: Entry, temperature: Entry }
 type Entries { settings: Map<Setting, Entry> = Map(), cooling: List<CoolingRow> = [] }
 
+const digits = ascii_set("0123456789")
 const too_large = "the job's numbers are too large to simulate exactly"
 
 pub fn parse(text: Str) -> Job {
@@ -77,11 +78,17 @@ spec fn has_third_decimal(text: [u8]) -> Bool {
 fn entry(line: Int, text: Str) -> Entry {
   claim succeeds == (Number.read(text.trim()) is not none and not has_third_decimal(text.trim()))
 
-  value = Number.read(text.trim()) else fail mistake(
+  // `Number.read` alone would take "1.200" for 1.2, where a planner may mean twelve hundred.
+  written = text.trim()
+  after_point = written.cut('.').1 else ""
+  if after_point.skip(0, digits) <= 2 and Number.read(written) is some(value) {
+    return Entry { line, value }
+  }
+
+  fail mistake(
     line,
-    "can't read \"{text.trim()}\" as a number: use at most two decimals, and no commas or units",
+    "can't read \"{written}\" as a number: use at most two decimals, and no commas or units",
   )
-  Entry { line, value }
 }
 
 fn Entries.job(self) -> Job {
