@@ -102,24 +102,6 @@ proof fn returns_in_order(job: Job, fleet: Int, loads: [Load]) {
   if loads.size > 0 { returns_in_order(job, fleet, loads[..loads.size - 1]) }
 }
 
-// A fleet's run is the same whatever the planner's limit is.
-pub proof fn limit_changes_nothing(job: Job, limit: Fleet, fleet: Int, a: [Load], b: [Load]) {
-  require is_whole_run(job, fleet, a), is_whole_run(Job { ..job, max_trucks: limit }, fleet, b)
-
-  claim a == b
-
-  other_limit_fits(job, limit, fleet, b)
-  if a.size <= b.size { is_start_of(job, fleet, a, b) } else { is_start_of(job, fleet, b, a) }
-}
-
-proof fn other_limit_fits(job: Job, limit: Fleet, fleet: Int, loads: [Load]) {
-  require is_dispatched(Job { ..job, max_trucks: limit }, fleet, loads)
-
-  claim is_dispatched(job, fleet, loads)
-
-  if loads.size > 0 { other_limit_fits(job, limit, fleet, loads[..loads.size - 1]) }
-}
-
 // The rule leaves no choice, so of two runs that follow it, one is the start of the other.
 proof fn is_start_of(job: Job, fleet: Int, short: [Load], long: [Load]) {
   require short.size <= long.size, is_dispatched(job, fleet, short), is_dispatched(job, fleet, long)

@@ -61,7 +61,6 @@ proof fn hot_mix_fails_in_the_queue(job: Job, fleet: Int, loads: [Load]) {
   claim is_paved_without_stopping(job, loads) or stop_lengths(laid_loads(loads)).size > 0
 
   run_is_prompt(job, fleet, loads)
-  tally.laid_loads_add_up(job, loads)
   no_stop_means_no_gap(laid_loads(loads))
 }
 

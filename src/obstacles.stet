@@ -137,8 +137,4 @@ pub proof fn raising_the_limit_works(job: Job, fewest: Fleet) {
   claim if simulate(job, fewest) returns _ and simulate(raised, fewest) returns run {
     if find(job) == [:too_few_trucks(fewest)] { is_paved_without_stopping(raised, run.loads) }
   }
-
-  if simulate(job, fewest) returns trial and simulate(raised, fewest) returns run {
-    simulation.limit_changes_nothing(job, fewest, fewest, trial.loads, run.loads)
-  }
 }
