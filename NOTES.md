@@ -39,8 +39,9 @@ None.
   if the plant is too slow, the mix arrives cold or the table ends on the road. It shows the fleet
   that stops the paver for the least time, or the smallest of those that tie.
 - If too few trucks would be the only reason, the fleet that it names is simulated, though it's over
-  the limit. If that fails too, a second reason gives the tons that it rejects, and they count toward
-  the note about a short table. That fleet gets no row in the comparison.
+  the limit. If that fails too, a second reason gives the tons that it rejects, and they count
+  toward the note about a short table. That fleet gets no row in the comparison. Its run takes the
+  same time and memory however low the limit is.
 - If the plant is too slow, trucks are only called too few when they can't keep up even with it.
   A faster plant may then need more of them.
 - The search ends before the limit once the plant never waits for a truck, and says that larger

@@ -35,10 +35,10 @@ fn read_job(file: cli.FileOrDash) -> Job {
 fn full_report(job: Job, found: Search, options: Options) -> Text {
   claim terminates
 
+  reasons: List<Obstacle> = if found.smallest is none { obstacles.find(job) } else { [] }
   fleet = options.trucks else found.best()
   run = simulate(job, fleet)
   tally = Tally.of(job, run.loads)
-  reasons: List<Obstacle> = if found.smallest is none { obstacles.find(job) } else { [] }
   var sections: List<Text> = [report.verdict(job, found, reasons)]
   if report.table_warning(job, found.tallies + [tally], reasons) is some(warning) {
     sections.push(warning)
