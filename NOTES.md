@@ -18,12 +18,19 @@ None.
 8. If too few trucks is the only reason that I'm given, and I raise my limit to the number named,
    that fleet works.
 9. A number with a third decimal never gets a report.
+10. A paced job never rejects mix that arrives hot enough, whatever the fleet.
+11. In a fleet that's said to work, every load arrives at least my cushion before its turn.
+12. A job that doesn't give `dispatch`, `cushion minutes` or `paving starts` gets exactly the report
+    that it got before there were such settings.
 
 ## Other rules that a user would notice
-- The plant sends each truck as soon as it can. It doesn't pace them to suit the paver, so the first
-  loads queue, and may spoil.
-- The paver starts when the first load arrives. So a plant that loads more slowly than the paver
-  lays never works, on any job of more than one load.
+- Unless the job is paced, the plant sends each truck as soon as it can, so the first loads queue,
+  and may spoil. If it's paced, each loading starts at least a full load's laying time after the one
+  before, even if that one is rejected.
+- The paver starts when the first load arrives, unless a paced job holds it, for the cushion plus a
+  slow plant's head start. A hold that would get that load rejected is dropped whole. With no hold,
+  a plant that loads more slowly than the paver lays never works, on any job of more than one load.
+- A cushion is refused unless the job is paced, even if it's 0.
 - A fleet may work although some of its loads are rejected. The report shows the rejected tons.
 - Cooling counts from the end of loading.
 - A load that's older than the cooling table is rejected. The report says that the table ran out,
@@ -36,21 +43,29 @@ None.
 - Mix that's too cold on arrival isn't ordered again, since the next load would be no warmer. The
   job's loads are all sent once, and all rejected.
 - If no fleet works, the report lists every reason, except that loads in the queue aren't blamed
-  if the plant is too slow, the mix arrives cold or the table ends on the road. It shows the fleet
-  that stops the paver for the least time, or the smallest of those that tie.
-- If too few trucks would be the only reason, the fleet that it names is simulated, though it's over
-  the limit. If that fails too, a second reason gives the tons that it rejects, and they count
-  toward the note about a short table. That fleet gets no row in the comparison. Its run takes the
-  same time and memory however low the limit is.
+  if the job is paced, the plant is too slow, the mix arrives cold or the table ends on the road. It
+  shows the fleet that stops the paver for the least time, or the smallest of those that tie,
+  however far it is from the cushion.
+- A dropped hold is the first reason, if the mix arrives hot enough. It brings no note about a short
+  table. A slow plant is a reason only if there's no hold, and "too few trucks" counts any hold in
+  its round trip.
+- If too few trucks would be the only reason, and the job isn't paced, the fleet that it names is
+  simulated, though it's over the limit. If that fails too, a second reason gives the tons that it
+  rejects, and they count toward the note about a short table. That fleet gets no row in the
+  comparison. Its run takes the same time and memory however low the limit is.
 - If the plant is too slow, trucks are only called too few when they can't keep up even with it.
   A faster plant may then need more of them.
 - The search ends before the limit once the plant never waits for a truck, and says that larger
-  fleets do the same.
+  fleets do the same. Waiting for the pace isn't waiting for a truck.
 - Times are printed to the nearest hundredth of a minute, but stopped time is rounded up, so a stop
-  never shows as 0. Temperatures are rounded down, and so is the laying time that a slow plant is
-  compared with.
+  never shows as 0. Temperatures are rounded down, and so are the shortest wait and the laying time
+  that a slow plant is compared with. A hold of less than 0.005 minutes is printed as 0 minutes.
+- The report's first sentence is wrapped only if it names a cushion.
+- The call-out sheet counts from the paver's start, after any hold. Its days all have 24 hours, so
+  it knows nothing of the clocks changing.
 - The timeline is scaled to at most three bands of 60 columns. A short stage may not show in it,
   but a stop or a rejection always marks its column.
 - A job has no size limit, except that one whose times or tons could overflow 64 bits is refused.
+  Those times include a paced job's hold, even one that would be dropped.
   Time and memory grow with the number of loads, rejected ones too: 20 million take about 3 GB.
 - No option changes the answer, the reasons or the exit code.
