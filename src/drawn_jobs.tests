@@ -31,6 +31,7 @@ pub fn draw_plan(seed: u64) -> Plan {
     plan.laying_temperature = temperature_near_a_tie(edit rng, plan)
   }
 
+  if rng.below(2) == 0 { plan.paving_starts = rng.below(24 * 60) }
   plan
 }
 

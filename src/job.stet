@@ -4,7 +4,7 @@
 // that were rounded, a truck that's just in time could seem late. So a tick is a hundredth of a
 // minute divided by the paver's rate in hundredths, which makes every time a whole number.
 import ./cooling { Cooling }
-import ./units { Degrees, Minutes, Ticks, Tons, TonsPerHour }
+import ./units { Degrees, Minutes, Ticks, TimeOfDay, Tons, TonsPerHour }
 
 // An hour has 6,000 hundredths of a minute, and the rate cancels out.
 pub const ticks_per_hundredth_of_a_ton = 6000
@@ -21,6 +21,7 @@ pub data Job {
   max_trucks: Fleet,
   laying_temperature: Degrees,
   cooling: Cooling,
+  paving_starts: TimeOfDay? = none,
 }
   where total > 0 and capacity > 0 and paver_rate > 0,
     loading_time >= 0 and haul_time >= 0 and return_time >= 0,

@@ -1,7 +1,7 @@
-// Reads a job file, whose lines are `name: number`, in any order. A `#` starts a comment.
+// Reads a job file, whose lines are `name: value`, in any order. A `#` starts a comment.
 import ./cooling { Cooling, Reading }
 import ./job { Fleet, Job, is_countable, to_ticks }
-import ./units { Degrees, Minutes, Ticks, Tons, TonsPerHour }
+import ./units { Degrees, Minutes, Ticks, TimeOfDay, Tons, TonsPerHour }
 
 // A mistake in the file. It has no line if it's about the file as a whole.
 pub data Mistake { line: Int?, message: Text }
@@ -10,15 +10,16 @@ pub fn Mistake.text(self) -> Text {
   if @line is some(line) { "line {line}: {@message}" } else { @message }
 }
 
-table Setting        | label: Str {
-  total              | "total tons"
-  capacity           | "truck tons"
-  paver_rate         | "paver tons per hour"
-  loading_time       | "loading minutes"
-  haul_time          | "haul minutes"
-  return_time        | "return minutes"
-  max_trucks         | "max trucks"
-  laying_temperature | "laying temperature"
+table Setting        | label: Str            | is_needed: Bool {
+  total              | "total tons"          | true
+  capacity           | "truck tons"          | true
+  paver_rate         | "paver tons per hour" | true
+  loading_time       | "loading minutes"     | true
+  haul_time          | "haul minutes"        | true
+  return_time        | "return minutes"      | true
+  max_trucks         | "max trucks"          | true
+  laying_temperature | "laying temperature"  | true
+  paving_starts      | "paving starts"       | false
 }
 
 type Number = Decimal(2)
@@ -26,7 +27,13 @@ type Number = Decimal(2)
 // A number, with the line that it came from.
 type Entry { line: Int, value: Number }
 type CoolingRow { minutes: Entry, temperature: Entry }
-type Entries { settings: Map<Setting, Entry> = Map(), cooling: List<CoolingRow> = [] }
+
+type Entries {
+  lines: Map<Setting, Int> = Map(),  // Where each setting was given.
+  numbers: Map<Setting, Entry> = Map(),
+  paving_starts: TimeOfDay? = none,
+  cooling: List<CoolingRow> = [],
+}
 
 const digits = ascii_set("0123456789")
 const too_large = "the job's numbers are too large to simulate exactly"
@@ -61,11 +68,30 @@ fn Entries.add(edit self, line: Int, content: Str) {
     fail mistake(line, "\"{label}\" isn't one of: {labels}, after N minutes")
   }
 
-  if @settings.get(setting) is some(earlier) {
-    fail mistake(line, "\"{label}\" was already given on line {earlier.line}")
+  if @lines.get(setting) is some(earlier) {
+    fail mistake(line, "\"{label}\" was already given on line {earlier}")
   }
 
-  @settings[setting] = entry(line, value)
+  @lines[setting] = line
+  match setting {
+    :paving_starts => @paving_starts = time_of_day(line, value)
+    else => @numbers[setting] = entry(line, value)
+  }
+}
+
+fn time_of_day(line: Int, text: Str) -> TimeOfDay {
+  written = text.trim()
+  if written.cut(':') is (hh, some(mm))
+      and hh.size <= 2
+      and mm.size == 2
+      and hh.parse_digits(10) is some(hour)
+      and mm.parse_digits(10) is some(minute)
+      and hour < 24
+      and minute < 60 {
+    return 60 * hour + minute
+  }
+
+  fail mistake(line, "can't read \"{written}\" as a time: use H:MM or HH:MM, from 0:00 to 23:59")
 }
 
 spec fn has_third_decimal(text: [u8]) -> Bool {
@@ -92,7 +118,7 @@ fn entry(line: Int, text: Str) -> Entry {
 }
 
 fn Entries.job(self) -> Job {
-  missing = Setting.all.filter(setting => not @settings.has(setting))
+  missing = Setting.all.filter(setting => setting.is_needed and not @numbers.has(setting))
   if not missing.is_empty() {
     labels = missing.map(setting => setting.label).join(", ")
     fail Mistake { line: none, message: "the file doesn't give: {labels}" }
@@ -120,11 +146,12 @@ fn Entries.job(self) -> Job {
     max_trucks,
     laying_temperature: @given(:laying_temperature).degrees(),
     cooling,
+    paving_starts: @paving_starts,
   }
 }
 
 fn Entries.given(self, setting: Setting) -> Entry {
-  @settings.get(setting) else panic("a missing setting has been reported")
+  @numbers.get(setting) else panic("a missing setting has been reported")
 }
 
 fn Entries.positive_hundredths(self, setting: Setting) -> Int {

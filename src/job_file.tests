@@ -105,6 +105,34 @@ test "a cooling table starts at 0, goes forward and never rises" {
   expect mistake_after("110", "150") == "no mistake"
 }
 
+// The sample has ten lines, so these start at line 11.
+fn with_lines(lines: Str) -> Text { "{sample}\n{lines}" }
+
+fn mistake_in(lines: Str) -> Text { mistake_after(sample, with_lines(lines)) }
+
+test "paving may start at any minute of the day, with or without a 0 in front" {
+  for hour in 0..24 {
+    for minute in 0..60 {
+      for hh in ["{hour}", hour.zero_pad(2)] {
+        job = parse(with_lines("Paving Starts:  {hh}:{minute.zero_pad(2)} # sharp"))
+        expect job == Job { ..parse(sample), paving_starts: 60 * hour + minute }
+      }
+    }
+  }
+}
+
+test "any other time is refused" {
+  for time in [
+    "", "7", "700", "7.00", ":30", "7:", "7:5", "7:005", "007:00", "24:00", "7:60", "+7:00",
+    "-0:00", "7:+5", "7: 5", "7 :00", "7:00:00", "7:00 am",
+  ] {
+    expect mistake_in("paving starts: {time}").starts_with("11: can't read \"{time}\" as a time")
+  }
+
+  expect mistake_in("paving starts: 7:00\npaving starts: 7:00")
+    == "12: \"paving starts\" was already given on line 11"
+}
+
 test "a damaged file never causes a panic" (position: u16, replacement: Text) {
   at = Int(position) % sample.size
   _ = parse(sample[..at] + replacement + sample[at + 1..]) catch _ { return }

@@ -4,6 +4,7 @@
 import cli
 import io
 import system
+import ./call_out
 import ./job { Fleet, Job }
 import ./job_file
 import ./obstacles { Obstacle }
@@ -46,6 +47,10 @@ fn full_report(job: Job, found: Search, options: Options) -> Text {
 
   sections.push(report.comparison(job, found))
   sections.push(report.account(job, fleet, tally))
+  if job.paving_starts is some(paving_starts) and tally.start is some(start) {
+    sections.push(call_out.sheet(job, run, start, paving_starts))
+  }
+
   sections.push(timeline.draw(job, run))
   if options.loads { sections.push(report.load_list(job, run)) }
   sections.join("\n")

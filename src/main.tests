@@ -247,6 +247,22 @@ test "a table that ends on the road is named, even if its last row is too cold" 
   })
 }
 
+const call_out_sheet: Str = embed "golden/call_out_sheet.txt"
+
+test "the call-out sheet is for the fleet that's shown" with scenarios {
+  with_tool(() => {
+    expect run_command("- --trucks 9", input: overlay + "paving starts: 00:10\n")
+      == CommandResult { stdout: call_out_sheet }
+  })
+}
+
+test "a paver that never starts has no call-out sheet" with scenarios {
+  cold = overlay_with(10, "150")
+  with_tool(() => {
+    expect run_command("-", input: cold + "paving starts: 7:00\n") == run_command("-", input: cold)
+  })
+}
+
 test "bad input exits with 2, and prints no report" with scenarios {
   with_tool(() => {
     expect run_command("x")
@@ -327,7 +343,9 @@ test "numbers near the edge of an Int are either refused or reported, with no ov
         expect report.comparison(job, found).size > 0
         for fleet in 1..=found.tallies.size {
           expect report.account(job, fleet, found.tallies[fleet - 1]).contains("Loaded")
-          expect timeline.draw(job, simulate(job, fleet)).starts_with("Timeline")
+          run = simulate(job, fleet)
+          expect timeline.draw(job, run).starts_with("Timeline")
+          expect call_out.sheet(job, run, run.loads[0].turn, 1439).starts_with("Call-out")
         }
       }
     }
@@ -366,7 +384,8 @@ fn expect_the_models_report(plan: Plan, chosen: Int?) {
     expect not printed.contains("outlast")
   }
 
-  expect printed.contains("{model_report.account(fleet, story)} Timeline")
+  sheet = model_report.call_out_sheet(plan, fleet, story)
+  expect printed.contains(squeezed("{model_report.account(fleet, story)} {sheet} Timeline"))
   expect printed.ends_with(model_report.load_list(plan, story))
 
   (_, some(comparison)) = ran.stdout.cut_text("(min)\n") else panic("there's no comparison")

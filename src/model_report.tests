@@ -93,6 +93,41 @@ pub fn account(fleet: Int, story: Story) -> Text {
   "{text}, in {story.deliveries.size.with_noun("load")}"
 }
 
+fn on_the_clock(minutes: Int) -> Text {
+  var day = 0, left = minutes
+  while left < 0 {
+    left += 1440
+    day -= 1
+  }
+
+  while left >= 1440 {
+    left -= 1440
+    day += 1
+  }
+
+  time = "{(left / 60).zero_pad(2)}:{(left % 60).zero_pad(2)}"
+  if day < 0 { "{time} (day -{-day})" } else if day > 0 { "{time} (day +{day})" } else { time }
+}
+
+// It's empty if there's no sheet.
+pub fn call_out_sheet(plan: Plan, fleet: Int, story: Story) -> Text {
+  paving_starts = plan.paving_starts else return ""
+  start = story.start else return ""
+  minute_0 = Fraction(paving_starts).minus(start)
+  var text =
+    "Call-out sheet, for paving from {on_the_clock(paving_starts)} Truck Loads At plant Back"
+  for truck in 1..=fleet {
+    loads = story.deliveries.filter(load => load.truck == truck)
+    last = loads.last() else continue
+    at_plant = minute_0.plus(loads[0].loaded_at).minus(exact(plan.loading))
+    back = minute_0.plus(last.leaves).plus(exact(plan.back))
+    text += " {truck} {loads.size} {on_the_clock(at_plant.top.floor_div(at_plant.bottom))}"
+    text += " {on_the_clock(back.top.ceil_div(back.bottom))}"
+  }
+
+  text
+}
+
 pub fn load_list(plan: Plan, story: Story) -> Text {
   var text = "Load Truck Loaded Arrives Turn Leaves Back Degrees Tons laid"
   for i, load in story.deliveries {

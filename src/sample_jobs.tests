@@ -16,10 +16,11 @@ pub data Plan {
   max_trucks: Int,
   laying_temperature: Degrees,
   cooling: List<Row>,
+  paving_starts: Int? = none,  // In minutes since midnight.
 }
 
 pub fn Plan.text(self) -> Text {
-  settings = """
+  var text = """
     total tons: {@total}
     truck tons: {@capacity}
     paver tons per hour: {@tons_per_hour}
@@ -29,7 +30,12 @@ pub fn Plan.text(self) -> Text {
     max trucks: {@max_trucks}
     laying temperature: {@laying_temperature}
     """
-  settings + @cooling.map(row => "\nafter {row.minutes} minutes: {row.degrees}").join("")
+  for row in @cooling { text += "\nafter {row.minutes} minutes: {row.degrees}" }
+  if @paving_starts is some(time) {
+    text += "\npaving starts: {time / 60}:{(time % 60).zero_pad(2)}"
+  }
+
+  text
 }
 
 pub fn Plan.job(self) -> Job {

@@ -7,3 +7,8 @@ pub type Degrees = Decimal(2)  // Any scale will do, if the whole job uses the s
 
 // The simulation's unit of time. Each job chooses a tick that makes all of its times whole.
 pub type Ticks = Int
+
+pub const minutes_per_day = 24 * 60
+
+// Minutes since midnight.
+pub type TimeOfDay = Int where 0 <= it < minutes_per_day
