@@ -6,8 +6,7 @@ import ./model
 import ./sample_jobs { Plan, Row }
 import ./units { Degrees, Minutes, Tons, TonsPerHour }
 
-pub fn draw_plan(seed: u64) -> Plan {
-  var rng = random.new(seed)
+fn draw_plan(edit rng: Rng) -> Plan {
   grain = [1, 1, 25, 100][rng.below(4)]
   capacity = Tons.units(hundredths(edit rng, 8, 30, grain))
   part_load = if rng.below(3) == 0 { 0 } else { rng.below(capacity.units) }
@@ -35,8 +34,19 @@ pub fn draw_plan(seed: u64) -> Plan {
   plan
 }
 
+// One job, under each rule of dispatch.
+pub fn draw_plans(seed: u64) -> List<Plan> {
+  var rng = random.new(seed)
+  prompt = draw_plan(edit rng)
+  [prompt, Plan { ..prompt, is_paced: true }]
+}
+
 // The same jobs each time, so that a test below can say what they cover.
-pub fn realistic_jobs() -> List<Plan> { List.filled_by(200, seed => draw_plan(u64(seed))) }
+pub fn realistic_jobs() -> List<Plan> {
+  var plans = List<Plan>()
+  for seed in 0..200 { plans.append(draw_plans(u64(seed))) }
+  plans
+}
 
 // A number from `low` to `high`, as a count of hundredths that's a multiple of `grain`.
 fn hundredths(edit rng: Rng, low: Int, high: Int, grain: Int) -> Int {

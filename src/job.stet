@@ -11,6 +11,9 @@ pub const ticks_per_hundredth_of_a_ton = 6000
 
 pub type Fleet = Int where it >= 1
 
+// A prompt plant fills each truck as soon as it can. A paced one goes no faster than the paver.
+pub type Dispatch = prompt | paced
+
 pub data Job {
   total: Tons,
   capacity: Tons,
@@ -21,6 +24,7 @@ pub data Job {
   max_trucks: Fleet,
   laying_temperature: Degrees,
   cooling: Cooling,
+  dispatch: Dispatch = :prompt,
   paving_starts: TimeOfDay? = none,
 }
   where total > 0 and capacity > 0 and paver_rate > 0,
@@ -72,6 +76,17 @@ pub fn Job.round_trip(self) -> Ticks {
   claim never panics
 
   @loading_time + @haul_time + laying_time(@capacity) + @return_time
+}
+
+// The longer of loading and laying, which is the fastest that a site can keep going.
+pub fn Job.time_per_load(self) -> Ticks { max(@loading_time, laying_time(@capacity)) }
+
+// The least time from the start of one loading to the start of the next.
+pub fn Job.loading_gap(self) -> Ticks {
+  match @dispatch {
+    :prompt => @loading_time
+    :paced => @time_per_load()
+  }
 }
 
 // Whether the times and tons of every fleet's run fit in an Int. If a job needs n loads, a run

@@ -1,6 +1,6 @@
 // Reads a job file, whose lines are `name: value`, in any order. A `#` starts a comment.
 import ./cooling { Cooling, Reading }
-import ./job { Fleet, Job, is_countable, to_ticks }
+import ./job { Dispatch, Fleet, Job, is_countable, to_ticks }
 import ./units { Degrees, Minutes, Ticks, TimeOfDay, Tons, TonsPerHour }
 
 // A mistake in the file. It has no line if it's about the file as a whole.
@@ -19,6 +19,7 @@ table Setting        | label: Str            | is_needed: Bool {
   return_time        | "return minutes"      | true
   max_trucks         | "max trucks"          | true
   laying_temperature | "laying temperature"  | true
+  dispatch           | "dispatch"            | false
   paving_starts      | "paving starts"       | false
 }
 
@@ -31,6 +32,7 @@ type CoolingRow { minutes: Entry, temperature: Entry }
 type Entries {
   lines: Map<Setting, Int> = Map(),  // Where each setting was given.
   numbers: Map<Setting, Entry> = Map(),
+  dispatch: Dispatch = :prompt,
   paving_starts: TimeOfDay? = none,
   cooling: List<CoolingRow> = [],
 }
@@ -74,9 +76,16 @@ fn Entries.add(edit self, line: Int, content: Str) {
 
   @lines[setting] = line
   match setting {
+    :dispatch => @dispatch = dispatch_rule(line, value)
     :paving_starts => @paving_starts = time_of_day(line, value)
     else => @numbers[setting] = entry(line, value)
   }
+}
+
+fn dispatch_rule(line: Int, text: Str) -> Dispatch {
+  written = text.trim()
+  Dispatch.from_name(written.lower_ascii())
+    else fail mistake(line, "dispatch has to be \"prompt\" or \"paced\", and not \"{written}\"")
 }
 
 fn time_of_day(line: Int, text: Str) -> TimeOfDay {
@@ -146,6 +155,7 @@ fn Entries.job(self) -> Job {
     max_trucks,
     laying_temperature: @given(:laying_temperature).degrees(),
     cooling,
+    dispatch: @dispatch,
     paving_starts: @paving_starts,
   }
 }

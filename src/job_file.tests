@@ -110,6 +110,18 @@ fn with_lines(lines: Str) -> Text { "{sample}\n{lines}" }
 
 fn mistake_in(lines: Str) -> Text { mistake_after(sample, with_lines(lines)) }
 
+test "dispatch is prompt or paced, in any letter case" {
+  expect parse(with_lines(each("dispatch: prompt", "DISPATCH:Prompt "))) == parse(sample)
+  expect parse(with_lines(each("dispatch: paced", "Dispatch:\tPACED # gently")))
+    == Job { ..parse(sample), dispatch: :paced }
+  for word in ["", "1", "pace", "paced prompt"] {
+    expect mistake_in("dispatch: {word}").starts_with("11: dispatch has to be")
+  }
+
+  expect mistake_in("dispatch: paced\ndispatch: paced")
+    == "12: \"dispatch\" was already given on line 11"
+}
+
 test "paving may start at any minute of the day, with or without a 0 in front" {
   for hour in 0..24 {
     for minute in 0..60 {

@@ -1,6 +1,6 @@
 // These tests run the real main on a simulated machine.
 import server/scenarios { CommandResult, run_command, start_command }
-import ./drawn_jobs { draw_plan, realistic_jobs }
+import ./drawn_jobs { draw_plans, realistic_jobs }
 import ./model { SmallFleet }
 import ./model_report { squeezed }
 import ./sample_jobs { Plan, Row, Sample }
@@ -251,7 +251,7 @@ const call_out_sheet: Str = embed "golden/call_out_sheet.txt"
 
 test "the call-out sheet is for the fleet that's shown" with scenarios {
   with_tool(() => {
-    expect run_command("- --trucks 9", input: overlay + "paving starts: 00:10\n")
+    expect run_command("- --trucks 9", input: overlay + "dispatch: prompt\npaving starts: 00:10\n")
       == CommandResult { stdout: call_out_sheet }
   })
 }
@@ -260,6 +260,16 @@ test "a paver that never starts has no call-out sheet" with scenarios {
   cold = overlay_with(10, "150")
   with_tool(() => {
     expect run_command("-", input: cold + "paving starts: 7:00\n") == run_command("-", input: cold)
+  })
+}
+
+const paced: Str = embed "golden/paced.txt"
+
+test "pacing saves mix that can't queue, and --all ends when more trucks change nothing"
+    with scenarios {
+  input = overlay_with(10, "145") + "dispatch: paced\npaving starts: 7:00\n"
+  with_tool(() => {
+    expect run_command("- --all", input: input) == CommandResult { stdout: paced }
   })
 }
 
@@ -368,6 +378,13 @@ fn expect_the_models_report(plan: Plan, chosen: Int?) {
   expect printed.contains("least time with {best.with_noun("truck")}.")
     == (stories[best - 1].stops > 0)
 
+  if plan.is_paced {
+    expect ran.stdout.contains("\n{model_report.pacing(plan)}\n\n")
+    expect not printed.contains("queue.")
+  } else {
+    expect not printed.contains("paced")
+  }
+
   var quoted = stories + [story]
   if model_report.advice_that_fails(plan) is some((advised, trial)) {
     expect printed.contains(model_report.second_reason(plan, advised, trial))
@@ -403,7 +420,9 @@ fn expect_the_models_report(plan: Plan, chosen: Int?) {
 
 test "any realistic job's report has the model's figures" (seed: u64, chosen: SmallFleet?)
     with scenarios {
-  with_tool(() => expect_the_models_report(draw_plan(seed), chosen))
+  with_tool(() => {
+    for plan in draw_plans(seed) { expect_the_models_report(plan, chosen) }
+  })
 }
 
 test "realistic jobs' reports have the model's figures" with scenarios {
@@ -429,7 +448,9 @@ fn expect_the_advice_to_work(plan: Plan) {
 
 test "any realistic job that's only short of trucks works with those asked for" (seed: u64)
     with scenarios {
-  with_tool(() => expect_the_advice_to_work(draw_plan(seed)))
+  with_tool(() => {
+    for plan in draw_plans(seed) { expect_the_advice_to_work(plan) }
+  })
 }
 
 test "realistic jobs that are only short of trucks work with those asked for" with scenarios {

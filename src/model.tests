@@ -23,6 +23,7 @@ pub data SmallJob {
   hot_after_haul: Spare,
   table_after_haul: Spare,
   max_trucks: SmallFleet,
+  is_paced: Bool,
 }
 
 pub fn SmallJob.plan(self) -> Plan {
@@ -36,6 +37,7 @@ pub fn SmallJob.plan(self) -> Plan {
     max_trucks: @max_trucks,
     hot_minutes: @haul + @hot_after_haul,
     table_minutes: max(@haul + @table_after_haul, 1),
+    is_paced: @is_paced,
   }.plan()
 }
 
@@ -83,6 +85,7 @@ type Site {
   paver: List<Truck> = [],
   road_back: List<Truck> = [],
   given_up_tons: Tons = 0,
+  may_load_at: Fraction = Fraction(0),
   story: Story = Story {},
 }
 
@@ -124,10 +127,16 @@ fn Site.move_a_truck(edit self) -> Bool {
     @take_turn(@queue.remove(0))
   } else if @is_due(@road_back) {
     @yard.push(@road_back.remove(0))
-  } else if @bay.is_empty() and not @yard.is_empty() and @is_mix_wanted() {
+  } else if @bay.is_empty()
+      and not @yard.is_empty()
+      and @is_mix_wanted()
+      and not @now.is_below(@may_load_at) {
     due = @now.plus(exact(@plan.loading))
     @bay.push(Truck { number: @yard.remove(0).number, tons: @plan.capacity, due })
     @story.loaded += @plan.capacity
+    if @plan.is_paced {
+      @may_load_at = @now.plus(minutes_to_lay(@plan, @plan.capacity))
+    }
   } else {
     return false
   }
@@ -169,9 +178,9 @@ fn Site.take_turn(edit self, truck: Truck) {
   @send_back(truck)
 }
 
-// Returns none if no truck is busy.
+// Returns none if no truck is busy, and the plant isn't waiting for the pace.
 fn Site.next_moment(self) -> Fraction? {
-  var soonest: Fraction? = none
+  var soonest: Fraction? = if @now.is_below(@may_load_at) { @may_load_at } else { none }
   for truck in @bay + @road_out + @paver + @road_back {
     if truck.due.is_below(soonest else truck.due) or soonest is none { soonest = truck.due }
   }
@@ -204,7 +213,8 @@ pub fn in_minutes(plan: Plan, ticks: Int) -> Fraction {
   Fraction(ticks, 100 * plan.tons_per_hour.units)
 }
 
-// Jobs that are long enough for trucks to come round again, and for queues to spoil loads.
+// Jobs that are long enough for trucks to come round again, and for queues to spoil loads
+// unless they're paced.
 pub fn busy_jobs() -> List<Plan> {
   var plans = List<Plan>()
   for total in [18, 41] {
@@ -228,5 +238,5 @@ pub fn busy_jobs() -> List<Plan> {
     }
   }
 
-  plans
+  plans + plans.map(plan => Plan { ..plan, is_paced: true })
 }

@@ -14,6 +14,10 @@ fn nearest(minutes: Fraction) -> Text { figure(minutes.nearest_hundredths()) }
 
 fn short(hundredths: Int) -> Text { figure(hundredths).trim_suffix("0").trim_suffix(".0") }
 
+fn in_words(hundredths: Int) -> Text {
+  "{short(hundredths)} {if hundredths == 100 { "minute" } else { "minutes" }}"
+}
+
 fn outcome(story: Story) -> Text {
   match story.stops {
     0 => if story.laid == 0 { "never starts" } else { "keeps moving" }
@@ -45,9 +49,18 @@ pub fn headline(plan: Plan, fleet: Int, best: Story) -> Text {
   "{answer} But {short(best.rejected.units)} tons {fate}"
 }
 
+// The last line of a paced job's opening paragraph.
+pub fn pacing(plan: Plan) -> Text {
+  laying = model.minutes_to_lay(plan, plan.capacity)
+  apart = if laying.is_below(exact(plan.loading)) { exact(plan.loading) } else { laying }
+  "Loads are paced {in_words(apart.nearest_hundredths())} apart."
+}
+
 // The fleet that's asked for and its run, if the limit is too low for it and it fails as well. It's
 // the smallest that would work if mix didn't cool.
 pub fn advice_that_fails(plan: Plan) -> (Int, Story)? {
+  if plan.is_paced { return none }
+
   never_cools = plan.without_cooling()
   for fleet in 1..=model.play(never_cools, 1).deliveries.size {
     if not model.play(never_cools, fleet).works { continue }
@@ -79,8 +92,7 @@ pub fn row(story: Story) -> Text {
 pub fn account(fleet: Int, story: Story) -> Text {
   var text = "With {fleet.with_noun("truck")}, the paver {outcome(story)}"
   if story.stops > 0 {
-    stopped = story.stopped_minutes.hundredths_above()
-    text += ", for {short(stopped)} {if stopped == 100 { "minute" } else { "minutes" }} in all"
+    text += ", for {in_words(story.stopped_minutes.hundredths_above())} in all"
   }
 
   if story.start is some(start) and story.finish is some(finish) {

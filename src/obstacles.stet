@@ -18,8 +18,7 @@ pub type Obstacle =
 // The fewest trucks that could keep up with the paver, or with the plant if that's slower: enough
 // to last one round trip, or to carry the whole job in one trip each.
 fn fewest_trucks(job: Job) -> Fleet {
-  time_per_load = max(laying_time(job.capacity), job.loading_time)
-  min(job.round_trip().ceil_div(time_per_load), job.loads_needed())
+  min(job.round_trip().ceil_div(job.time_per_load()), job.loads_needed())
 }
 
 spec fn is_plant_slow(job: Job) -> Bool {
@@ -105,6 +104,9 @@ pub fn find(job: Job) -> List<Obstacle> {
 
   fewest = fewest_trucks(job)
   if fewest > job.max_trucks { obstacles.push(:too_few_trucks(fewest)) }
+
+  // A paced job's loads never spoil in the queue.
+  if job.dispatch is :paced { return obstacles }
 
   if obstacles.is_empty() {
     // The plant and the trucks could keep up, so only rejected loads can stop the paver.

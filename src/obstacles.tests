@@ -1,4 +1,4 @@
-import ./drawn_jobs { draw_plan, realistic_jobs }
+import ./drawn_jobs { draw_plans, realistic_jobs }
 import ./model { SmallJob }
 import ./sample_jobs { Plan, Sample }
 
@@ -60,7 +60,9 @@ test "busy jobs' obstacles are real" {
   }
 }
 
-test "any realistic job's obstacles are real" (seed: u64) { expect_true_obstacles(draw_plan(seed)) }
+test "any realistic job's obstacles are real" (seed: u64) {
+  for plan in draw_plans(seed) { expect_true_obstacles(plan) }
+}
 
 test "realistic jobs' obstacles are real" {
   for plan in realistic_jobs() { expect_true_obstacles(plan) }

@@ -10,8 +10,13 @@ import ./units { Ticks }
 
 const page_width = 80.0
 
-// The smallest fleet that works, or else why there's none.
+// The report's opening paragraph.
 pub fn verdict(job: Job, found: Search, reasons: [Obstacle]) -> Text {
+  finding(job, found, reasons) + pacing(job)
+}
+
+// The smallest fleet that works, or else why there's none.
+fn finding(job: Job, found: Search, reasons: [Obstacle]) -> Text {
   if found.smallest is some(fleet) {
     answer = "The smallest fleet that keeps the paver moving is {trucks(fleet)}.\n"
     rejected = found.tallies[fleet - 1].rejected
@@ -27,6 +32,11 @@ pub fn verdict(job: Job, found: Search, reasons: [Obstacle]) -> Text {
   }
 
   text
+}
+
+fn pacing(job: Job) -> Text {
+  if job.dispatch is :prompt { return "" }
+  paragraph("Loads are paced {minutes(job, job.loading_gap())} apart.")
 }
 
 fn explain(job: Job, obstacle: Obstacle) -> Text {

@@ -16,6 +16,7 @@ pub data Plan {
   max_trucks: Int,
   laying_temperature: Degrees,
   cooling: List<Row>,
+  is_paced: Bool = false,
   paving_starts: Int? = none,  // In minutes since midnight.
 }
 
@@ -31,6 +32,7 @@ pub fn Plan.text(self) -> Text {
     laying temperature: {@laying_temperature}
     """
   for row in @cooling { text += "\nafter {row.minutes} minutes: {row.degrees}" }
+  if @is_paced { text += "\ndispatch: paced" }
   if @paving_starts is some(time) {
     text += "\npaving starts: {time / 60}:{(time % 60).zero_pad(2)}"
   }
@@ -59,6 +61,7 @@ pub data Sample {
   max_trucks: Int = 6,
   hot_minutes: Int = 60,
   table_minutes: Int = 100,
+  is_paced: Bool = false,
 }
 
 pub fn Sample.plan(self) -> Plan {
@@ -75,6 +78,7 @@ pub fn Sample.plan(self) -> Plan {
       Row { minutes: 0, degrees: 150 },
       Row { minutes: Minutes(@table_minutes), degrees: Degrees(150 - @table_minutes) },
     ],
+    is_paced: @is_paced,
   }
 }
 

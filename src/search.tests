@@ -1,4 +1,4 @@
-import ./drawn_jobs { draw_plan, realistic_jobs }
+import ./drawn_jobs { draw_plans, realistic_jobs }
 import ./model { SmallJob }
 import ./sample_jobs { Plan, Sample }
 
@@ -67,7 +67,7 @@ test "busy jobs get the model's answer" {
 }
 
 test "any realistic job gets the model's answer" (seed: u64) {
-  expect_same_as_model(draw_plan(seed))
+  for plan in draw_plans(seed) { expect_same_as_model(plan) }
 }
 
 test "realistic jobs get the model's answer" {

@@ -2,7 +2,8 @@
 //
 // The dispatch rule: the plant fills one truck at a time, first come first served, as soon as it
 // can, until the mix that's laid or on its way covers the job. A load that spoils in the paver's
-// queue is ordered again at the moment that it's rejected.
+// queue is ordered again at the moment that it's rejected. A paced plant also leaves a full load's
+// laying time between the starts of two loadings.
 //
 // Every truck takes the same time on the road, so none overtakes another. That lets each load be
 // worked out from the ones before it, with no queue of events.
@@ -142,7 +143,7 @@ pub fn simulate(job: Job, fleet: Fleet) -> Run {
 
     // A load that's too cold without having waited isn't replaced, as the next would be no warmer.
     if load.is_rejected and load.wait() > 0 { reorder_times.push(load.turn) }
-    plant_free = load.leaves_plant
+    plant_free = load.starts_loading + job.loading_gap()
     paver_free = load.leaves_paver
     unlaid -= load.laid
     loads.push(load)

@@ -1,4 +1,4 @@
-import ./drawn_jobs { draw_plan, realistic_jobs }
+import ./drawn_jobs { draw_plans, realistic_jobs }
 import ./model { Delivery, SmallFleet, SmallJob, in_minutes }
 import ./sample_jobs { Plan, Sample }
 
@@ -48,6 +48,20 @@ test "a run ends even if every load that waits is spoiled" {
   expect run.loads.size == 30 * 31 / 2 and run.loads.sum(load => load.laid) == 600
 }
 
+test "a paced plant starts a load only as often as the paver lays one" {
+  expect outline(Sample { is_paced: true }, each(3, 4, 5)).map(load => (load.1, load.2))
+    == [(0, 12), (10, 22), (20, 32), (30, 42), (40, 52)]
+}
+
+test "the pace counts from the loading before, so a late truck isn't made up for" {
+  expect outline(Sample { is_paced: true }, 2).map(load => load.1) == [0, 10, 30, 40, 60]
+}
+
+test "loads that are rejected are paced too" {
+  expect outline(Sample { total: 40, hot_minutes: 9, is_paced: true }, 2)
+    == [(1, 0, 12, 0), (2, 10, 22, 0)]
+}
+
 fn expect_same_as_model(plan: Plan, fleet: Fleet) {
   run = simulate(plan.job(), fleet)
   deliveries = model.play(plan, fleet).deliveries
@@ -79,7 +93,7 @@ test "busy jobs run as they do in the model" {
 }
 
 test "any realistic job runs as it does in the model" (seed: u64, fleet: SmallFleet) {
-  expect_same_as_model(draw_plan(seed), fleet)
+  for plan in draw_plans(seed) { expect_same_as_model(plan, fleet) }
 }
 
 test "realistic jobs run as they do in the model" {

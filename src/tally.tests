@@ -1,5 +1,5 @@
 import ./job { laying_time }
-import ./drawn_jobs { draw_plan, realistic_jobs }
+import ./drawn_jobs { draw_plans, realistic_jobs }
 import ./model { SmallFleet, SmallJob, in_minutes }
 import ./sample_jobs { Plan, Sample }
 import ./simulation { simulate }
@@ -63,7 +63,7 @@ test "busy jobs add up as they do in the model" {
 }
 
 test "any realistic job adds up as it does in the model" (seed: u64, fleet: SmallFleet) {
-  expect_same_as_model(draw_plan(seed), fleet)
+  for plan in draw_plans(seed) { expect_same_as_model(plan, fleet) }
 }
 
 test "realistic jobs add up as they do in the model" {
