@@ -38,7 +38,25 @@ fn draw_plan(edit rng: Rng) -> Plan {
 pub fn draw_plans(seed: u64) -> List<Plan> {
   var rng = random.new(seed)
   prompt = draw_plan(edit rng)
-  [prompt, Plan { ..prompt, is_paced: true }]
+  [prompt, with_pacing(edit rng, prompt)]
+}
+
+fn with_pacing(edit rng: Rng, prompt: Plan) -> Plan {
+  var plan = Plan { ..prompt, is_paced: true }
+
+  // A plant that's only a little slow needs a head start that the mix may well survive.
+  if rng.below(3) == 0 {
+    laying = model.minutes_to_lay(plan, plan.capacity).hundredths_below()
+    plan.loading = Minutes.units(laying + rng.below([3, 100][rng.below(2)]))
+  }
+
+  // The held load is just hot enough, or just too cold.
+  age = exact(plan.haul).plus(model.wanted_hold(plan))
+  if rng.below(3) == 0 and model.degrees_after(plan, age) is some(degrees) {
+    plan.laying_temperature = Degrees.units(degrees.hundredths_below() + rng.below(2))
+  }
+
+  plan
 }
 
 // The same jobs each time, so that a test below can say what they cover.
@@ -101,6 +119,8 @@ test "the realistic jobs cover every kind of run" {
     runs.count(((_, story)) => story.works and story.rejected > 0),
     runs.count(((_, story)) => story.stops > 1 and story.rejected > 0),
     runs.count(((_, story)) => story.laid == 0),
+    runs.count(((plan, story)) => story.works and model.hold(plan).top > 0),
+    runs.count(((plan, story)) => story.stops > 0 and model.hold(plan).top > 0),
     runs.count(((_, story)) => story.stops > 0 and story.stopped_minutes.is_below(hundredth)),
     runs.count(((plan, _)) => model.minutes_to_lay(plan, plan.capacity).bottom % 3 == 0),
     runs.count(((_, story)) => story.laid > 0 and has_a_load(story, load => load.degrees is none)),

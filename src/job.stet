@@ -29,7 +29,7 @@ pub data Job {
 }
   where total > 0 and capacity > 0 and paver_rate > 0,
     loading_time >= 0 and haul_time >= 0 and return_time >= 0,
-    is_countable(total, capacity, loading_time, haul_time, return_time)
+    is_countable(total, capacity, loading_time, haul_time, return_time, dispatch)
 
 // Returns none if there are too many ticks to count.
 pub fn to_ticks(minutes: Minutes, paver_rate: TonsPerHour) -> Ticks? {
@@ -89,14 +89,47 @@ pub fn Job.loading_gap(self) -> Ticks {
   }
 }
 
+// How far a slow plant falls behind the paver by the last load.
+fn head_start(total: Tons, capacity: Tons, loading_time: Ticks) -> i128 {
+  require total > 0 and capacity > 0
+
+  lag = max(i128(loading_time) - i128(capacity.units) * ticks_per_hundredth_of_a_ton, 0)
+  lag * (total.units.ceil_div(capacity.units) - 1)
+}
+
+// How long the paver would hold the first load, if mix didn't cool.
+pub fn Job.wanted_hold(self) -> Ticks {
+  match @dispatch {
+    :prompt => 0
+    :paced => Int(head_start(@total, @capacity, @loading_time))
+  }
+}
+
+// Whether a load would be laid, if it queued for this long.
+pub fn Job.can_wait(self, wait: Ticks) -> Bool {
+  @cooling.temperature_at(@haul_time + wait) is some(degrees) and degrees >= @laying_temperature
+}
+
+// How long the paver holds the first load before it starts.
+pub fn Job.hold(self) -> Ticks {
+  if @can_wait(@wanted_hold()) { @wanted_hold() } else { 0 }
+}
+
+// When the first load has its turn.
+pub fn Job.earliest_start(self) -> Ticks { @loading_time + @haul_time + @hold() }
+
+// How long the first truck takes to come back, if its load is laid.
+pub fn Job.held_round_trip(self) -> Ticks { @round_trip() + @hold() }
+
 // Whether the times and tons of every fleet's run fit in an Int. If a job needs n loads, a run
-// takes at most n round trips and n * n loads, as run_limits.stet proves.
+// takes at most the hold, n round trips and n * n loads, as run_limits.stet proves.
 pub fn is_countable(
   total: Tons,
   capacity: Tons,
   loading_time: Ticks,
   haul_time: Ticks,
   return_time: Ticks,
+  dispatch: Dispatch,
 ) -> Bool {
   require total > 0 and capacity > 0
 
@@ -111,7 +144,9 @@ pub fn is_countable(
   loads = i128(total.units.ceil_div(capacity.units))
   round_trip =
     i128(capacity.units) * ticks_per_hundredth_of_a_ton + loading_time + haul_time + return_time
-  round_trip <= Int.max_value() / loads and loads * capacity.units <= Int.max_value() / loads
+  hold = if dispatch is :paced { head_start(total, capacity, loading_time) } else { 0 }
+  round_trip <= (Int.max_value() - hold).floor_div(loads)
+    and loads * capacity.units <= Int.max_value() / loads
 }
 
 pub proof fn counts_fit(job: Job) {

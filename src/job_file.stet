@@ -141,7 +141,7 @@ fn Entries.job(self) -> Job {
   return_time = @given(:return_time).ticks(paver_rate)
   max_trucks = @given(:max_trucks).fleet()
   cooling = @cooling_table(paver_rate)
-  if not is_countable(total, capacity, loading_time, haul_time, return_time) {
+  if not is_countable(total, capacity, loading_time, haul_time, return_time, @dispatch) {
     fail Mistake { line: none, message: too_large }
   }
 

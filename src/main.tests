@@ -273,6 +273,44 @@ test "pacing saves mix that can't queue, and --all ends when more trucks change 
   })
 }
 
+const head_start: Str = embed "golden/head_start.txt"
+
+test "a head start lets a slow plant keep the paver moving" with scenarios {
+  input = overlay.replace("loading minutes: 4", "loading minutes: 8.1") + "dispatch: paced\n"
+  with_tool(() => {
+    expect run_command("-", input: input) == CommandResult { stdout: head_start }
+  })
+}
+
+test "a slow plant is only blamed if there's no hold, and the round trip counts one"
+    with scenarios {
+  slow = Sample { loading: 12, max_trucks: 3, is_paced: true }
+  none_of_three = "No fleet within the limit of 3 trucks keeps the paver moving. - "
+  with_tool(() => {
+    expect verdict_of(Sample { ..slow, hot_minutes: 18 })
+      == none_of_three
+        + "There are too few trucks. A round trip takes 48 minutes, and the plant fills a truck "
+        + "every 12 minutes, so this job needs at least 4 trucks. The paver is stopped for the "
+        + "least time with 3 trucks. Loads are paced 12 minutes apart. The first is held for 8 "
+        + "minutes."
+    expect verdict_of(Sample { ..slow, hot_minutes: 17 }).starts_with(
+      none_of_three
+        + "The mix can't wait. The first load would be held for 8 minutes, and would spoil. So it "
+        + "isn't held. - The plant is too slow. It takes 12 minutes to fill a truck, and the paver "
+        + "lays that load in 10 minutes. More trucks can't help. - There are too few trucks. A "
+        + "round trip takes 40 minutes"
+    )
+  })
+}
+
+test "a hold that would only outlast the table says so, with no note" with scenarios {
+  with_tool(() => {
+    stdout = run_sample(Sample { loading: 12, table_minutes: 17, is_paced: true }).stdout
+    expect squeezed(stdout).contains("for 8 minutes, and would outlast the cooling table. So it")
+    expect not stdout.contains("Note")
+  })
+}
+
 test "bad input exits with 2, and prints no report" with scenarios {
   with_tool(() => {
     expect run_command("x")
@@ -383,6 +421,12 @@ fn expect_the_models_report(plan: Plan, chosen: Int?) {
     expect not printed.contains("queue.")
   } else {
     expect not printed.contains("paced")
+  }
+
+  if model_report.dropped_hold(plan, story) is some(reason) {
+    expect printed.find_bytes(reason) == printed.find_bytes("- ") and printed.contains(reason)
+  } else {
+    expect not printed.contains("can't wait")
   }
 
   var quoted = stories + [story]

@@ -86,6 +86,7 @@ type Site {
   road_back: List<Truck> = [],
   given_up_tons: Tons = 0,
   may_load_at: Fraction = Fraction(0),
+  held_until: Fraction = Fraction(0),
   story: Story = Story {},
 }
 
@@ -103,6 +104,30 @@ pub fn degrees_after(plan: Plan, age: Fraction) -> Fraction? {
   exact(row.degrees).minus(slope.times(age.minus(exact(row.minutes))))
 }
 
+pub fn is_hot_after_waiting(plan: Plan, wait: Fraction) -> Bool {
+  degrees = degrees_after(plan, exact(plan.haul).plus(wait)) else return false
+  not degrees.is_below(exact(plan.laying_temperature))
+}
+
+// The hold that the paver would like.
+pub fn wanted_hold(plan: Plan) -> Fraction {
+  var wanted = Fraction(0)
+  if not plan.is_paced { return wanted }
+
+  laying = minutes_to_lay(plan, plan.capacity)
+  var after_this_load = plan.total - plan.capacity
+  while after_this_load > 0 and laying.is_below(exact(plan.loading)) {
+    wanted = wanted.plus(exact(plan.loading)).minus(laying)
+    after_this_load -= plan.capacity
+  }
+
+  wanted
+}
+
+pub fn hold(plan: Plan) -> Fraction {
+  if is_hot_after_waiting(plan, wanted_hold(plan)) { wanted_hold(plan) } else { Fraction(0) }
+}
+
 fn Site.is_due(self, place: [Truck]) -> Bool { place.first()?.due == @now }
 
 fn Site.is_mix_wanted(self) -> Bool {
@@ -115,6 +140,7 @@ fn Site.move_a_truck(edit self) -> Bool {
   if @is_due(@bay) {
     @road_out.push(Truck { ..@bay.remove(0), due: @now.plus(exact(@plan.haul)), loaded_at: @now })
   } else if @is_due(@road_out) {
+    if @queue.is_empty() and @story.deliveries.is_empty() { @held_until = @now.plus(hold(@plan)) }
     @queue.push(@road_out.remove(0))
   } else if @is_due(@paver) {
     truck = @paver.remove(0)
@@ -123,7 +149,7 @@ fn Site.move_a_truck(edit self) -> Bool {
     @story.left_over += truck.tons - laid
     @story.finish = @now
     @send_back(truck)
-  } else if @paver.is_empty() and not @queue.is_empty() {
+  } else if @paver.is_empty() and not @queue.is_empty() and not @now.is_below(@held_until) {
     @take_turn(@queue.remove(0))
   } else if @is_due(@road_back) {
     @yard.push(@road_back.remove(0))
@@ -178,11 +204,12 @@ fn Site.take_turn(edit self, truck: Truck) {
   @send_back(truck)
 }
 
-// Returns none if no truck is busy, and the plant isn't waiting for the pace.
+// Returns none if no truck is busy, and neither the pace nor the hold is being waited for.
 fn Site.next_moment(self) -> Fraction? {
-  var soonest: Fraction? = if @now.is_below(@may_load_at) { @may_load_at } else { none }
-  for truck in @bay + @road_out + @paver + @road_back {
-    if truck.due.is_below(soonest else truck.due) or soonest is none { soonest = truck.due }
+  waits = [@may_load_at, @held_until].filter(end => @now.is_below(end))
+  var soonest: Fraction? = none
+  for due in waits + (@bay + @road_out + @paver + @road_back).map(truck => truck.due) {
+    if due.is_below(soonest else due) or soonest is none { soonest = due }
   }
 
   soonest

@@ -53,7 +53,21 @@ pub fn headline(plan: Plan, fleet: Int, best: Story) -> Text {
 pub fn pacing(plan: Plan) -> Text {
   laying = model.minutes_to_lay(plan, plan.capacity)
   apart = if laying.is_below(exact(plan.loading)) { exact(plan.loading) } else { laying }
-  "Loads are paced {in_words(apart.nearest_hundredths())} apart."
+  text = "Loads are paced {in_words(apart.nearest_hundredths())} apart."
+  hold = model.hold(plan)
+  if hold.top == 0 { return text }
+  "{text} The first is held for {in_words(hold.nearest_hundredths())}."
+}
+
+// The reason that has to come first, if the hold was dropped though the mix arrives hot enough.
+pub fn dropped_hold(plan: Plan, story: Story) -> Text? {
+  wanted = model.wanted_hold(plan)
+  if story.laid == 0 or model.hold(plan) == wanted { return none }
+  is_ever_cold = plan.cooling.any(reading => reading.degrees < plan.laying_temperature)
+  squeezed("""
+    - The mix can't wait. The first load would be held for {in_words(wanted.nearest_hundredths())},
+    and would {if is_ever_cold { "spoil" } else { "outlast the cooling table" }}. So it isn't held.
+    """)
 }
 
 // The fleet that's asked for and its run, if the limit is too low for it and it fails as well. It's

@@ -188,6 +188,7 @@ spec fn can_be_supplied(job: Job) -> Bool {
 spec fn applies(job: Job, fleet: Int, loads: [Load], obstacle: Obstacle) -> Bool {
   on_arrival = job.cooling.temperature_at(job.haul_time)
   match obstacle {
+    :cannot_wait => job.can_wait(0) and not job.can_wait(job.wanted_hold())
     :arrives_cold(degrees) => degrees < job.laying_temperature
       and degrees == (on_arrival else job.cooling.last().temperature)
     :table_ends_on_the_road => on_arrival is none

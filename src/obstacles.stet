@@ -8,17 +8,18 @@ import ./tally { Tally, is_paved_without_stopping, laid_loads, stop_lengths }
 import ./units { Degrees, Tons }
 
 pub type Obstacle =
+  | cannot_wait               // The first load would be rejected after its hold, so it has none.
   | arrives_cold(Degrees)     // Even a load that never waits is no hotter than this.
   | table_ends_on_the_road    // The cooling table is shorter than the haul.
-  | slow_plant                // A load takes longer to fill than to lay.
+  | slow_plant                // A load takes longer to fill than to lay, and there's no hold.
   | too_few_trucks(Fleet)     // It takes at least this many, which is over the limit.
   | spoils_in_queue(Fleet)    // This many trucks would do, if mix didn't cool as it waits.
   | also_spoils(Fleet, Tons)  // Even the fleet that's asked for fails, and rejects this much.
 
 // The fewest trucks that could keep up with the paver, or with the plant if that's slower: enough
-// to last one round trip, or to carry the whole job in one trip each.
+// to last one round trip and any hold, or to carry the whole job in one trip each.
 fn fewest_trucks(job: Job) -> Fleet {
-  min(job.round_trip().ceil_div(job.time_per_load()), job.loads_needed())
+  min(job.held_round_trip().ceil_div(job.time_per_load()), job.loads_needed())
 }
 
 spec fn is_plant_slow(job: Job) -> Bool {
@@ -31,6 +32,7 @@ pub spec fn bears_out(job: Job, fleet: Int, loads: [Load], obstacle: Obstacle) -
 
   works = is_paved_without_stopping(job, loads)
   match obstacle {
+    :cannot_wait => not works
     :arrives_cold(degrees) => degrees < job.laying_temperature and every load in loads {
       load.is_rejected and (load.temperature else job.cooling.last().temperature) == degrees
     }
@@ -93,12 +95,14 @@ pub fn find(job: Job) -> List<Obstacle> {
       and job.max_trucks * job.loading_time < job.round_trip())
 
   var obstacles = List<Obstacle>()
+  if job.can_wait(0) and not job.can_wait(job.wanted_hold()) { obstacles.push(:cannot_wait) }
+
   last_row = job.cooling.last()
   hottest = job.cooling.temperature_at(job.haul_time) else last_row.temperature
   if hottest < job.laying_temperature { obstacles.push(:arrives_cold(hottest)) }
   if last_row.age < job.haul_time { obstacles.push(:table_ends_on_the_road) }
 
-  if job.loads_needed() > 1 and job.loading_time > laying_time(job.capacity) {
+  if job.loads_needed() > 1 and job.loading_time > laying_time(job.capacity) and job.hold() == 0 {
     obstacles.push(:slow_plant)
   }
 

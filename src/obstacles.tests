@@ -25,9 +25,17 @@ fn expect_true_obstacles(plan: Plan) {
     if works(plan, fleet) { return }
   }
 
-  never_cools = plan.without_cooling()
+  // Cooling is taken away to see what else is wrong, which mustn't bring back a dropped hold. With
+  // no hold, pacing makes no difference to when mix that doesn't cool is laid.
+  is_held = model.hold(plan).top > 0
+  never_cools = Plan { ..plan.without_cooling(), is_paced: is_held }
+  expect not find(plan.job()).is_empty()
   for obstacle in find(plan.job()) {
     match obstacle {
+      :cannot_wait => {
+        expect model.play(plan, 1).laid > 0 and not works(plan, plan.total.to_int(:up))
+        expect works(plan.without_cooling(), plan.total.to_int(:up))
+      }
       :arrives_cold(_) | :table_ends_on_the_road => expect model.play(plan, 1).laid == 0
       :slow_plant => expect not works(never_cools, plan.total.to_int(:up))
       :too_few_trucks(fewest) => {
@@ -76,7 +84,7 @@ test "the realistic jobs meet every obstacle" {
   }
 
   expect met.any(obstacle => obstacle is :arrives_cold(_))
-  expect met.has(:table_ends_on_the_road) and met.has(:slow_plant)
+  expect met.has(:table_ends_on_the_road) and met.has(:slow_plant) and met.has(:cannot_wait)
   expect met.any(obstacle => obstacle is :too_few_trucks(_))
   expect met.any(obstacle => obstacle is :spoils_in_queue(_))
   expect met.any(obstacle => obstacle is :also_spoils(_, _))

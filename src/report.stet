@@ -36,11 +36,17 @@ fn finding(job: Job, found: Search, reasons: [Obstacle]) -> Text {
 
 fn pacing(job: Job) -> Text {
   if job.dispatch is :prompt { return "" }
-  paragraph("Loads are paced {minutes(job, job.loading_gap())} apart.")
+  var text = "Loads are paced {minutes(job, job.loading_gap())} apart."
+  if job.hold() > 0 { text += " The first is held for {minutes(job, job.hold())}." }
+  paragraph(text)
 }
 
 fn explain(job: Job, obstacle: Obstacle) -> Text {
   match obstacle {
+    :cannot_wait => """
+      The mix can't wait. The first load would be held for {minutes(job, job.wanted_hold())}, and
+      would {queue_fate(job)}. So it isn't held.
+      """
     :arrives_cold(degrees) => {
       or_less = if job.cooling.last().age < job.haul_time { " or less" } else { "" }
       """
@@ -57,7 +63,7 @@ fn explain(job: Job, obstacle: Obstacle) -> Text {
       paver lays that load in {minutes(job, laying_time(job.capacity), :down)}. More trucks can't help.
       """
     :too_few_trucks(fewest) => """
-      There are too few trucks. A round trip takes {minutes(job, job.round_trip())}, and
+      There are too few trucks. A round trip takes {minutes(job, job.held_round_trip())}, and
       {pace(job)}, so this job needs at least {trucks(fewest)}.
       """
     :spoils_in_queue(fewest) => """

@@ -3,7 +3,7 @@
 // The dispatch rule: the plant fills one truck at a time, first come first served, as soon as it
 // can, until the mix that's laid or on its way covers the job. A load that spoils in the paver's
 // queue is ordered again at the moment that it's rejected. A paced plant also leaves a full load's
-// laying time between the starts of two loadings.
+// laying time between the starts of two loadings, and the paver may hold its first load.
 //
 // Every truck takes the same time on the road, so none overtakes another. That lets each load be
 // worked out from the ones before it, with no queue of events.
@@ -122,7 +122,8 @@ pub fn simulate(job: Job, fleet: Fleet) -> Run {
 
   needed = job.loads_needed()
   var loads = List<Load>(), reorder_times = List<Ticks>()
-  var plant_free = 0, paver_free = 0, unlaid = job.total, is_short_of_trucks = false
+  var plant_free = 0, paver_free = job.earliest_start()
+  var unlaid = job.total, is_short_of_trucks = false
   while loads.size < needed + reorder_times.size {
     decreases needed * needed - loads.size
     invariant every load in loads { is_judged_fairly(job, load) and keeps_time(job, load) }

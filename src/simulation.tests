@@ -62,6 +62,16 @@ test "loads that are rejected are paced too" {
     == [(1, 0, 12, 0), (2, 10, 22, 0)]
 }
 
+test "the first load is held until a slow plant's last load will be just in time" {
+  slow = Sample { total: 50, loading: 13, is_paced: true }
+  expect outline(Sample { ..slow, hot_minutes: 16 }, 3)
+    == [(1, 0, 29, 20), (2, 13, 39, 20), (3, 26, 49, 10)]
+
+  // A hold that the load can't stand is dropped, and not just cut short.
+  expect outline(Sample { ..slow, hot_minutes: 15 }, 3)
+    == [(1, 0, 23, 20), (2, 13, 36, 20), (3, 26, 49, 10)]
+}
+
 fn expect_same_as_model(plan: Plan, fleet: Fleet) {
   run = simulate(plan.job(), fleet)
   deliveries = model.play(plan, fleet).deliveries
