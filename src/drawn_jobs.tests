@@ -50,6 +50,14 @@ fn with_pacing(edit rng: Rng, prompt: Plan) -> Plan {
     plan.loading = Minutes.units(laying + rng.below([3, 100][rng.below(2)]))
   }
 
+  if rng.below(3) > 0 { plan.cushion = Minutes.units(hundredths(edit rng, 0, 10, 1)) }
+
+  // A truck comes back with just the cushion to spare, or just too little.
+  if rng.below(3) == 0 {
+    near_a_tie = return_near_a_tie(edit rng, plan)
+    if near_a_tie >= plan.cushion { plan.back = near_a_tie - plan.cushion }
+  }
+
   // The held load is just hot enough, or just too cold.
   age = exact(plan.haul).plus(model.wanted_hold(plan))
   if rng.below(3) == 0 and model.degrees_after(plan, age) is some(degrees) {
@@ -119,6 +127,8 @@ test "the realistic jobs cover every kind of run" {
     runs.count(((_, story)) => story.works and story.rejected > 0),
     runs.count(((_, story)) => story.stops > 1 and story.rejected > 0),
     runs.count(((_, story)) => story.laid == 0),
+    runs.count(((plan, story)) => story.works and plan.cushion > 0),
+    runs.count(((plan, story)) => story.shortest_wait.hundredths_below() == plan.cushion.units - 1),
     runs.count(((plan, story)) => story.works and model.hold(plan).top > 0),
     runs.count(((plan, story)) => story.stops > 0 and model.hold(plan).top > 0),
     runs.count(((_, story)) => story.stops > 0 and story.stopped_minutes.is_below(hundredth)),

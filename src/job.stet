@@ -25,11 +25,13 @@ pub data Job {
   laying_temperature: Degrees,
   cooling: Cooling,
   dispatch: Dispatch = :prompt,
+  cushion: Ticks = 0,  // How long before its turn each load has to arrive.
   paving_starts: TimeOfDay? = none,
 }
   where total > 0 and capacity > 0 and paver_rate > 0,
     loading_time >= 0 and haul_time >= 0 and return_time >= 0,
-    is_countable(total, capacity, loading_time, haul_time, return_time, dispatch)
+    cushion >= 0 and (dispatch is :paced or cushion == 0),
+    is_countable(total, capacity, loading_time, haul_time, return_time, dispatch, cushion)
 
 // Returns none if there are too many ticks to count.
 pub fn to_ticks(minutes: Minutes, paver_rate: TonsPerHour) -> Ticks? {
@@ -101,7 +103,7 @@ fn head_start(total: Tons, capacity: Tons, loading_time: Ticks) -> i128 {
 pub fn Job.wanted_hold(self) -> Ticks {
   match @dispatch {
     :prompt => 0
-    :paced => Int(head_start(@total, @capacity, @loading_time))
+    :paced => Int(@cushion + head_start(@total, @capacity, @loading_time))
   }
 }
 
@@ -130,6 +132,7 @@ pub fn is_countable(
   haul_time: Ticks,
   return_time: Ticks,
   dispatch: Dispatch,
+  cushion: Ticks,
 ) -> Bool {
   require total > 0 and capacity > 0
 
@@ -144,7 +147,7 @@ pub fn is_countable(
   loads = i128(total.units.ceil_div(capacity.units))
   round_trip =
     i128(capacity.units) * ticks_per_hundredth_of_a_ton + loading_time + haul_time + return_time
-  hold = if dispatch is :paced { head_start(total, capacity, loading_time) } else { 0 }
+  hold = if dispatch is :paced { cushion + head_start(total, capacity, loading_time) } else { 0 }
   round_trip <= (Int.max_value() - hold).floor_div(loads)
     and loads * capacity.units <= Int.max_value() / loads
 }

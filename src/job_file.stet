@@ -20,6 +20,7 @@ table Setting        | label: Str            | is_needed: Bool {
   max_trucks         | "max trucks"          | true
   laying_temperature | "laying temperature"  | true
   dispatch           | "dispatch"            | false
+  cushion            | "cushion minutes"     | false
   paving_starts      | "paving starts"       | false
 }
 
@@ -141,7 +142,8 @@ fn Entries.job(self) -> Job {
   return_time = @given(:return_time).ticks(paver_rate)
   max_trucks = @given(:max_trucks).fleet()
   cooling = @cooling_table(paver_rate)
-  if not is_countable(total, capacity, loading_time, haul_time, return_time, @dispatch) {
+  cushion = @cushion(paver_rate)
+  if not is_countable(total, capacity, loading_time, haul_time, return_time, @dispatch, cushion) {
     fail Mistake { line: none, message: too_large }
   }
 
@@ -156,6 +158,7 @@ fn Entries.job(self) -> Job {
     laying_temperature: @given(:laying_temperature).degrees(),
     cooling,
     dispatch: @dispatch,
+    cushion,
     paving_starts: @paving_starts,
   }
 }
@@ -171,6 +174,15 @@ fn Entries.positive_hundredths(self, setting: Setting) -> Int {
   }
 
   value.units
+}
+
+fn Entries.cushion(self, paver_rate: TonsPerHour) -> Ticks {
+  given = @numbers.get(:cushion) else return 0
+  if @dispatch is :prompt {
+    fail mistake(given.line, "\"{Setting.cushion.label}\" needs \"dispatch: paced\"")
+  }
+
+  given.ticks(paver_rate)
 }
 
 fn Entries.cooling_table(self, paver_rate: TonsPerHour) -> Cooling {

@@ -122,6 +122,30 @@ test "dispatch is prompt or paced, in any letter case" {
     == "12: \"dispatch\" was already given on line 11"
 }
 
+test "a cushion is 0 or more minutes, and may come before its dispatch" {
+  paced = parse(with_lines("dispatch: paced"))
+  expect parse(with_lines("dispatch: paced\ncushion minutes: 0")) == paced
+  expect parse(with_lines("cushion minutes: 2.5\ndispatch: paced"))
+    == Job { ..paced, cushion: 4_500_000 }
+  expect mistake_in("cushion minutes: -1\ndispatch: paced") == "11: minutes can't be negative"
+  expect mistake_in("cushion minutes: 5.000\ndispatch: paced").starts_with("11: can't read")
+  expect mistake_in("cushion minutes: 1e16\ndispatch: paced") == "11: {too_large}"
+  expect mistake_in("dispatch: paced\ncushion minutes: 5\ncushion minutes: 5")
+    == "13: \"cushion minutes\" was already given on line 12"
+}
+
+test "any cushion is refused unless the job is paced" {
+  expect mistake_in("cushion minutes: {each(0, 5)}\n{each("", "dispatch: prompt")}")
+    == "11: \"cushion minutes\" needs \"dispatch: paced\""
+}
+
+test "a hold that would make a run overflow is refused" {
+  slow = sample.replace("loading minutes: 4", "loading minutes: 1e11")
+  expect mistake_after(sample, slow) == "no mistake"
+  expect mistake_after(sample, "{slow}\ndispatch: paced") == too_large
+  expect mistake_in("dispatch: paced\ncushion minutes: 5124095575000") == too_large
+}
+
 test "paving may start at any minute of the day, with or without a 0 in front" {
   for hour in 0..24 {
     for minute in 0..60 {

@@ -311,6 +311,52 @@ test "a hold that would only outlast the table says so, with no note" with scena
   })
 }
 
+const cushion: Str = embed "golden/cushion.txt"
+const short_of_the_cushion: Str = embed "golden/short_of_the_cushion.txt"
+const cannot_wait: Str = embed "golden/cannot_wait.txt"
+
+test "a fleet works only if every load has the cushion to spare" with scenarios {
+  input = overlay.replace("390", "250").replace("hour: 150", "hour: 180")
+    + "dispatch: paced\ncushion minutes: 5\npaving starts: 23:00\n"
+  with_tool(() => {
+    expect run_command("- --loads", input: input) == CommandResult { stdout: cushion }
+  })
+}
+
+test "a fleet that only misses the cushion keeps moving, but doesn't work" with scenarios {
+  input = overlay_with(5, "130") + "dispatch: Paced\ncushion minutes: 5\n"
+  expect_no_fleet(input, short_of_the_cushion)
+}
+
+test "a hold that would spoil the first load is dropped, cushion and all" with scenarios {
+  input = overlay_with(4, "130").replace("loading minutes: 4", "loading minutes: 10")
+    + "dispatch: paced\ncushion minutes: 2\n"
+  expect_no_fleet(input, cannot_wait)
+}
+
+test "a cushion with no pacing, or a time that isn't on the clock, is refused" with scenarios {
+  with_tool(() => {
+    expect run_command("-", input: overlay + "cushion minutes: 5\n") == CommandResult {
+      exit_code: 2,
+      stderr: "asphalt: line 15: \"cushion minutes\" needs \"dispatch: paced\"\n",
+    }
+
+    expect run_command("-", input: overlay + "dispatch: paced\npaving starts: 24:00\n")
+      == CommandResult {
+        exit_code: 2,
+        stderr: "asphalt: line 16: can't read \"24:00\" as a time: use H:MM or HH:MM, from 0:00 to 23:59\n",
+      }
+  })
+}
+
+test "with no cushion, the first sentence is one line, however high the limit is" with scenarios {
+  with_tool(() => {
+    expect run_sample(Sample { loading: 11, max_trucks: 10.pow(16) }).stdout.starts_with(
+      "No fleet within the limit of 10,000,000,000,000,000 trucks keeps the paver moving.\n"
+    )
+  })
+}
+
 test "bad input exits with 2, and prints no report" with scenarios {
   with_tool(() => {
     expect run_command("x")
@@ -365,6 +411,7 @@ test "numbers near the edge of an Int are either refused or reported, with no ov
   times = ["0", "0.01", "1e9", "3e16", "9.2e16"]
   (total, capacity) = each(("0.03", "0.01"), ("1", "1.5e13"), ("1.5e13", "5e12"), ("9e16", "9e16"))
   rate = each("0.01", "150", "9.2e16")
+  pacing = each("", "dispatch: paced", "dispatch: paced\ncushion minutes: 3e16")
   for loading in times {
     for haul in times {
       for back in times {
@@ -379,6 +426,7 @@ test "numbers near the edge of an Int are either refused or reported, with no ov
           laying temperature: 0
           after 0 minutes: 9e16
           after {if haul == "0" { "0.01" } else { haul }} minutes: 0
+          {pacing}
           """
         job = job_file.parse(text) catch mistake {
           expect mistake.message.contains("too large")
@@ -414,7 +462,7 @@ fn expect_the_models_report(plan: Plan, chosen: Int?) {
   expect printed.starts_with(model_report.headline(plan, best, stories[best - 1]))
   expect printed.contains(" But ") == (stories[best - 1].works and stories[best - 1].rejected > 0)
   expect printed.contains("least time with {best.with_noun("truck")}.")
-    == (stories[best - 1].stops > 0)
+    == (stories[best - 1].laid > 0 and not stories[best - 1].works)
 
   if plan.is_paced {
     expect ran.stdout.contains("\n{model_report.pacing(plan)}\n\n")
@@ -454,7 +502,7 @@ fn expect_the_models_report(plan: Plan, chosen: Int?) {
   rows = lines.filter(line => not line.starts_with("Any"))
   for i, expected in stories {
     at = min(i, rows.size - 1)
-    expect rows[at] == "{at + 1} {model_report.row(expected)}"
+    expect rows[at] == "{at + 1} {model_report.row(plan, expected)}"
   }
 
   expect rows.size <= plan.max_trucks
@@ -487,7 +535,8 @@ fn advised_fleet(plan: Plan) -> Int? {
 fn expect_the_advice_to_work(plan: Plan) {
   fleet = advised_fleet(Plan { ..plan, max_trucks: 1 }) else return
   ran = run_command("-", input: Plan { ..plan, max_trucks: fleet }.text())
-  expect ran.exit_code == 0 and ran.stdout.contains("keeps the paver moving is {fleet} trucks.")
+  expect ran.exit_code == 0
+  expect squeezed(ran.stdout).contains("{model_report.goal(plan)} is {fleet} trucks.")
 }
 
 test "any realistic job that's only short of trucks works with those asked for" (seed: u64)

@@ -24,6 +24,7 @@ pub data SmallJob {
   table_after_haul: Spare,
   max_trucks: SmallFleet,
   is_paced: Bool,
+  cushion_if_paced: Short,
 }
 
 pub fn SmallJob.plan(self) -> Plan {
@@ -38,6 +39,7 @@ pub fn SmallJob.plan(self) -> Plan {
     hot_minutes: @haul + @hot_after_haul,
     table_minutes: max(@haul + @table_after_haul, 1),
     is_paced: @is_paced,
+    cushion: if @is_paced { @cushion_if_paced } else { 0 },
   }.plan()
 }
 
@@ -61,6 +63,7 @@ pub data Story {
   left_over: Tons = 0,
   stops: Int = 0,
   stopped_minutes: Fraction = Fraction(0),
+  shortest_wait: Fraction = Fraction(0),
   longest_wait: Fraction = Fraction(0),
   start: Fraction? = none,
   finish: Fraction? = none,
@@ -111,7 +114,7 @@ pub fn is_hot_after_waiting(plan: Plan, wait: Fraction) -> Bool {
 
 // The hold that the paver would like.
 pub fn wanted_hold(plan: Plan) -> Fraction {
-  var wanted = Fraction(0)
+  var wanted = exact(plan.cushion)
   if not plan.is_paced { return wanted }
 
   laying = minutes_to_lay(plan, plan.capacity)
@@ -177,6 +180,9 @@ fn Site.send_back(edit self, truck: Truck) {
 fn Site.take_turn(edit self, truck: Truck) {
   wait = @now.minus(truck.due)
   if @story.longest_wait.is_below(wait) { @story.longest_wait = wait }
+  if @story.deliveries.is_empty() or wait.is_below(@story.shortest_wait) {
+    @story.shortest_wait = wait
+  }
 
   degrees = degrees_after(@plan, @now.minus(truck.loaded_at))
   is_rejected = degrees.map(known => known.is_below(exact(@plan.laying_temperature))) else true
@@ -232,7 +238,11 @@ pub fn play(plan: Plan, fleet: Int) -> Story {
     site.now = next
   }
 
-  Story { ..site.story, works: site.story.laid == plan.total and site.story.stops == 0 }
+  is_cushioned = not site.story.shortest_wait.is_below(exact(plan.cushion))
+  Story {
+    ..site.story,
+    works: site.story.laid == plan.total and site.story.stops == 0 and is_cushioned,
+  }
 }
 
 // The length of some of the real simulation's ticks, to compare with the model's minutes.
@@ -265,5 +275,6 @@ pub fn busy_jobs() -> List<Plan> {
     }
   }
 
-  plans + plans.map(plan => Plan { ..plan, is_paced: true })
+  paced = plans.map(plan => Plan { ..plan, is_paced: true })
+  plans + paced + paced.map(plan => Plan { ..plan, cushion: 3 })
 }

@@ -38,12 +38,17 @@ pub fn best_fleet(stories: [Story]) -> Int {
   best + 1
 }
 
+pub fn goal(plan: Plan) -> Text {
+  spare: Text = if plan.cushion > 0 { " with {in_words(plan.cushion.units)} to spare" } else { "" }
+  "keeps the paver moving{spare}"
+}
+
 pub fn headline(plan: Plan, fleet: Int, best: Story) -> Text {
   if not best.works {
-    return "No fleet within the limit of {plan.max_trucks.with_noun("truck")} "
+    return "No fleet within the limit of {plan.max_trucks.with_noun("truck")} {goal(plan)}."
   }
 
-  answer = "The smallest fleet that keeps the paver moving is {fleet.with_noun("truck")}."
+  answer = "The smallest fleet that {goal(plan)} is {fleet.with_noun("truck")}."
   if best.rejected == 0 { return answer }
   fate = if needs_a_longer_table(plan, [best]) { "outlast" } else { "cool" }
   "{answer} But {short(best.rejected.units)} tons {fate}"
@@ -97,10 +102,15 @@ pub fn second_reason(plan: Plan, fleet: Int, story: Story) -> Text {
 }
 
 // A fleet's row in the comparison, after its number.
-pub fn row(story: Story) -> Text {
+pub fn row(plan: Plan, story: Story) -> Text {
   stopped = figure(story.stopped_minutes.hundredths_above())
   finish = story.finish.map(minutes => nearest(minutes)) else "-"
-  "{outcome(story)} {stopped} {figure(story.rejected.units)} {nearest(story.longest_wait)} {finish}"
+  var waits = nearest(story.longest_wait)
+  if plan.cushion > 0 {
+    waits = "{figure(story.shortest_wait.hundredths_below())} {waits}"
+  }
+
+  "{outcome(story)} {stopped} {figure(story.rejected.units)} {waits} {finish}"
 }
 
 pub fn account(fleet: Int, story: Story) -> Text {

@@ -28,7 +28,8 @@ fn expect_true_obstacles(plan: Plan) {
   // Cooling is taken away to see what else is wrong, which mustn't bring back a dropped hold. With
   // no hold, pacing makes no difference to when mix that doesn't cool is laid.
   is_held = model.hold(plan).top > 0
-  never_cools = Plan { ..plan.without_cooling(), is_paced: is_held }
+  unheld = Plan { ..plan, is_paced: false, cushion: 0 }
+  never_cools = if is_held { plan.without_cooling() } else { unheld.without_cooling() }
   expect not find(plan.job()).is_empty()
   for obstacle in find(plan.job()) {
     match obstacle {
@@ -42,9 +43,14 @@ fn expect_true_obstacles(plan: Plan) {
         expect fewest > plan.max_trucks
         expect not works(never_cools, fewest - 1) and not works(plan, fewest - 1)
 
-        // The last truck that's asked for shortens the stops, and one more wouldn't.
+        // The last truck that's asked for shortens the stops, and one more wouldn't. With a
+        // cushion, it may only be needed to make that up.
         stopped = model.play(never_cools, fewest).stopped_minutes
-        expect stopped.is_below(model.play(never_cools, fewest - 1).stopped_minutes)
+        if is_held { expect works(plan, fewest) }
+        if never_cools.cushion == 0 {
+          expect stopped.is_below(model.play(never_cools, fewest - 1).stopped_minutes)
+        }
+
         expect stopped == model.play(never_cools, fewest + 1).stopped_minutes
       }
       :spoils_in_queue(fewest) => {

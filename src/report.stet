@@ -9,6 +9,7 @@ import ./tally { Tally }
 import ./units { Ticks }
 
 const page_width = 80.0
+const shortest_wait_column = 4
 
 // The report's opening paragraph.
 pub fn verdict(job: Job, found: Search, reasons: [Obstacle]) -> Text {
@@ -18,20 +19,30 @@ pub fn verdict(job: Job, found: Search, reasons: [Obstacle]) -> Text {
 // The smallest fleet that works, or else why there's none.
 fn finding(job: Job, found: Search, reasons: [Obstacle]) -> Text {
   if found.smallest is some(fleet) {
-    answer = "The smallest fleet that keeps the paver moving is {trucks(fleet)}.\n"
+    answer = headline(job, "The smallest fleet that {goal(job)} is {trucks(fleet)}.")
     rejected = found.tallies[fleet - 1].rejected
     if rejected == 0 { return answer }
     fate = if is_hot_to_the_end(job) { "outlast the cooling table" } else { "cool too much" }
     return answer + paragraph("But {brief(rejected)} tons {fate} in its queue, and are rejected.")
   }
 
-  var text = "No fleet within the limit of {trucks(job.max_trucks)} keeps the paver moving.\n"
+  var text = headline(job, "No fleet within the limit of {trucks(job.max_trucks)} {goal(job)}.")
   for obstacle in reasons { text += paragraph(explain(job, obstacle), bullet: "- ") }
   if found.tallies[found.best() - 1].start is not none {
     text += "The paver is stopped for the least time with {trucks(found.best())}.\n"
   }
 
   text
+}
+
+fn goal(job: Job) -> Text {
+  if job.cushion == 0 { return "keeps the paver moving" }
+  "keeps the paver moving with {minutes(job, job.cushion)} to spare"
+}
+
+// With no cushion it's one line, even if a huge limit takes it past the edge of the page.
+fn headline(job: Job, sentence: Str) -> Text {
+  if job.cushion == 0 { "{sentence}\n" } else { paragraph(sentence) }
 }
 
 fn pacing(job: Job) -> Text {
@@ -91,11 +102,11 @@ fn pace(job: Job) -> Text {
   }
 }
 
-// A row for each fleet that was tried.
+// A row for each fleet that was tried. The shortest wait is only shown if there's a cushion.
 pub fn comparison(job: Job, found: Search) -> Text {
   var rows: List<List<Text>> = [
-    ["Trucks", "Paver", "Stopped", "Rejected", "Longest wait", "Finish"],
-    ["", "", "(min)", "(tons)", "(min)", "(min)"],
+    ["Trucks", "Paver", "Stopped", "Rejected", "Shortest wait", "Longest wait", "Finish"],
+    ["", "", "(min)", "(tons)", "(min)", "(min)", "(min)"],
   ]
   for i, tally in found.tallies {
     rows.push([
@@ -103,12 +114,17 @@ pub fn comparison(job: Job, found: Search) -> Text {
       paver_outcome(tally),
       cell(job, tally.stopped_time, :up),
       tally.rejected.text().with_commas(),
+      cell(job, tally.shortest_wait, :down),
       cell(job, tally.longest_wait),
       tally.finish.map(finish => cell(job, finish)) else "-",
     ])
   }
 
-  var text = unicode.format_table(rows, [:right, :left, :right, :right, :right, :right])
+  if job.cushion == 0 {
+    for edit row in rows { _ = row.remove(shortest_wait_column) }
+  }
+
+  var text = unicode.format_table(rows, [:right, :left, :right, :right, :right, :right, :right])
   if found.is_saturated {
     text += "Any larger fleet does just the same as {trucks(found.tallies.size)}.\n"
   }
@@ -117,8 +133,8 @@ pub fn comparison(job: Job, found: Search) -> Text {
 }
 
 fn paver_outcome(tally: Tally) -> Text {
-  if tally.works { return "keeps moving" }
   if tally.start is none { return "never starts" }
+  if tally.stops == 0 { return "keeps moving" }
   if tally.stops == 1 { "stops once" } else { "stops {tally.stops.with_commas()} times" }
 }
 

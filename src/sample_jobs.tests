@@ -17,6 +17,7 @@ pub data Plan {
   laying_temperature: Degrees,
   cooling: List<Row>,
   is_paced: Bool = false,
+  cushion: Minutes = 0,
   paving_starts: Int? = none,  // In minutes since midnight.
 }
 
@@ -33,6 +34,7 @@ pub fn Plan.text(self) -> Text {
     """
   for row in @cooling { text += "\nafter {row.minutes} minutes: {row.degrees}" }
   if @is_paced { text += "\ndispatch: paced" }
+  if @cushion > 0 { text += "\ncushion minutes: {@cushion}" }
   if @paving_starts is some(time) {
     text += "\npaving starts: {time / 60}:{(time % 60).zero_pad(2)}"
   }
@@ -62,6 +64,7 @@ pub data Sample {
   hot_minutes: Int = 60,
   table_minutes: Int = 100,
   is_paced: Bool = false,
+  cushion: Int = 0,
 }
 
 pub fn Sample.plan(self) -> Plan {
@@ -79,6 +82,7 @@ pub fn Sample.plan(self) -> Plan {
       Row { minutes: Minutes(@table_minutes), degrees: Degrees(150 - @table_minutes) },
     ],
     is_paced: @is_paced,
+    cushion: Minutes(@cushion),
   }
 }
 

@@ -13,6 +13,7 @@ pub data Tally {
   stopped_time: Ticks,
   start: Ticks?,  // The paver's start and finish are none if nothing was laid.
   finish: Ticks?,
+  shortest_wait: Ticks,
   longest_wait: Ticks,
   loads_past_table: Int,  // Those rejected because the cooling table didn't go far enough.
   works: Bool,
@@ -91,6 +92,7 @@ pub fn Tally.of(job: Job, loads: [Load]) -> Tally {
     }
   }
 
+  shortest_wait = loads.min_by(load => load.wait())?.wait() else 0
   var laid: Tons = 0, left_over: Tons = 0
   for i, load in accepted {
     invariant laid == accepted[..i].sum(done => done.laid)
@@ -112,9 +114,10 @@ pub fn Tally.of(job: Job, loads: [Load]) -> Tally {
     stopped_time,
     start: accepted.first()?.turn,
     finish: accepted.last()?.leaves_paver,
+    shortest_wait,
     longest_wait: loads.map(load => load.wait()).max() else 0,
     loads_past_table: loads.count(load => load.temperature is none),
-    works: laid == job.total and stops == 0,
+    works: laid == job.total and stops == 0 and shortest_wait >= job.cushion,
   }
 }
 

@@ -21,6 +21,7 @@ test "a run with a rejected load, a stop and some mix left over" {
     stopped_time: 12 * minute,
     start: 12 * minute,
     finish: 36 * minute + minute / 2,
+    shortest_wait: 0,
     longest_wait: 8 * minute,
     loads_past_table: 1,
     works: false,
@@ -33,6 +34,19 @@ test "a paver that never starts has no stops, but doesn't work" {
   expect not tally.works
 }
 
+test "exactly the cushion will do" {
+  // Four trucks last the paver 40 minutes, and a round trip takes 30.
+  expect tally_of(Sample { is_paced: true, cushion: 10 }, 4).works
+  short = tally_of(Sample { is_paced: true, cushion: 11 }, 4)
+  expect short.stops == 0 and not short.works
+}
+
+test "even a job of one load has to wait out its cushion" {
+  one_load = Sample { total: 5, is_paced: true, cushion: 5 }
+  expect tally_of(Sample { ..one_load, hot_minutes: 15 }, 1).works
+  expect not tally_of(Sample { ..one_load, hot_minutes: 14 }, 1).works
+}
+
 fn expect_same_as_model(plan: Plan, fleet: Int) {
   job = plan.job()
   tally = Tally.of(job, simulate(job, fleet).loads)
@@ -41,6 +55,7 @@ fn expect_same_as_model(plan: Plan, fleet: Int) {
     == [story.loaded, story.laid, story.rejected, story.left_over]
   expect tally.stops == story.stops and tally.works == story.works
   expect in_minutes(plan, tally.stopped_time) == story.stopped_minutes
+  expect in_minutes(plan, tally.shortest_wait) == story.shortest_wait
   expect in_minutes(plan, tally.longest_wait) == story.longest_wait
   expect tally.start.map(start => in_minutes(plan, start)) == story.start
   expect tally.finish.map(finish => in_minutes(plan, finish)) == story.finish
