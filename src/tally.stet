@@ -92,7 +92,6 @@ pub fn Tally.of(job: Job, loads: [Load]) -> Tally {
     }
   }
 
-  shortest_wait = loads.min_by(load => load.wait())?.wait() else 0
   var laid: Tons = 0, left_over: Tons = 0
   for i, load in accepted {
     invariant laid == accepted[..i].sum(done => done.laid)
@@ -104,6 +103,12 @@ pub fn Tally.of(job: Job, loads: [Load]) -> Tally {
     left_over += job.capacity - load.laid
   }
 
+  start = accepted.first()?.turn
+  finish = accepted.last()?.leaves_paver
+
+  // This comes after the last use of `accepted`, so that the two lists aren't held at once.
+  waits = loads.map(load => load.wait())
+  shortest_wait = waits.min() else 0
   Tally {
     load_count: loads.size,
     loaded: job.capacity * loads.size,
@@ -112,10 +117,10 @@ pub fn Tally.of(job: Job, loads: [Load]) -> Tally {
     left_over,
     stops,
     stopped_time,
-    start: accepted.first()?.turn,
-    finish: accepted.last()?.leaves_paver,
+    start,
+    finish,
     shortest_wait,
-    longest_wait: loads.map(load => load.wait()).max() else 0,
+    longest_wait: waits.max() else 0,
     loads_past_table: loads.count(load => load.temperature is none),
     works: laid == job.total and stops == 0 and shortest_wait >= job.cushion,
   }
