@@ -2,7 +2,7 @@
 // lets the search stop before a high limit and still say that no fleet within it works.
 part of simulation
 
-import ./cooling { gives_one_answer }
+import ./cooling { gives_one_answer, never_warms }
 
 // These loads follow the rule, and the plant has no more to fill.
 pub spec fn is_whole_run(job: Job, fleet: Int, loads: [Load]) -> Bool {
@@ -26,7 +26,7 @@ spec fn comes_next(job: Job, fleet: Int, earlier: [Load], load: Load) -> Bool {
   unlaid = job.total.units - earlier.sum(done => done.laid).units
   is_more_wanted(job, earlier)
     and load.starts_loading == max(next_plant_time(job, earlier), next_truck_time(fleet, earlier))
-    and load.turn == max(load.arrives, earlier.last()?.leaves_paver else 0)
+    and load.turn == max(load.arrives, paver_free_time(job, earlier.last()))
     and (load.is_rejected or load.laid.units == min(job.capacity.units, unlaid))
     and keeps_time(job, load)
     and is_judged_fairly(job, load)
@@ -43,21 +43,37 @@ spec fn is_more_wanted(job: Job, loads: [Load]) -> Bool {
   loads.size < job.loads_needed() + reorders(loads).size
 }
 
+// When the plant may start on the load after this one, or on the first.
+spec fn plant_free_time(job: Job, previous: Load?) -> Int {
+  load = previous else return 0
+  match job.dispatch {
+    :prompt => load.leaves_plant
+    :paced => max(
+      load.leaves_plant,
+      load.starts_loading + job.capacity.units * ticks_per_hundredth_of_a_ton,
+    )
+  }
+}
+
+// When the paver will take the load after this one, or the first, once that has been held.
+spec fn paver_free_time(job: Job, previous: Load?) -> Int {
+  previous?.leaves_paver else (job.loading_time + job.haul_time + job.hold())
+}
+
 // When the plant is free, and has an order for the next load.
 spec fn next_plant_time(job: Job, earlier: [Load]) -> Int {
   ordered = reorders(earlier).get(earlier.size - job.loads_needed()) else 0
-  max(earlier.last()?.leaves_plant else 0, ordered)
+  max(plant_free_time(job, earlier.last()), ordered)
 }
 
 spec fn next_truck_time(fleet: Int, earlier: [Load]) -> Int {
   earlier.get(earlier.size - fleet)?.returns else 0
 }
 
-// Load `i` isn't a replacement, so the plant waits if its truck isn't back when the one before
-// leaves.
+// Load `i` isn't a replacement, so the plant waits if its truck isn't back when it could start.
 pub proof fn late_truck_is_waited_for(job: Job, fleet: Int, loads: [Load], i: Int) {
   require 1 <= fleet <= i < min(loads.size, job.loads_needed())
-  require loads[i - fleet].returns > loads[i - 1].leaves_plant >= 0
+  require loads[i - fleet].returns > plant_free_time(job, loads[i - 1]) >= 0
 
   claim ever_waits_for_a_truck(job, fleet, loads)
 
@@ -129,7 +145,7 @@ proof fn one_load_comes_next(job: Job, fleet: Int, earlier: [Load], a: Load, b: 
 
 // What the rule means for a whole run, said of each load by its index. It leaves out when
 // replacements are loaded.
-pub spec fn is_prompt(job: Job, fleet: Int, loads: [Load]) -> Bool {
+pub spec fn is_punctual(job: Job, fleet: Int, loads: [Load]) -> Bool {
   needed = job.loads_needed()
   loads.size >= needed
     and (loads.size == needed or any load in loads { spoils(load) })
@@ -144,16 +160,16 @@ pub spec fn is_prompt(job: Job, fleet: Int, loads: [Load]) -> Bool {
 
 spec fn waits_only_for_others(job: Job, fleet: Int, loads: [Load], i: Int) -> Bool {
   load = loads.get(i) else return false
-  plant_free = loads.get(i - 1)?.leaves_plant else 0
+  plant_free = plant_free_time(job, loads.get(i - 1))
   truck_free = loads.get(i - fleet)?.returns else 0
-  load.turn == max(load.arrives, loads.get(i - 1)?.leaves_paver else 0)
+  load.turn == max(load.arrives, paver_free_time(job, loads.get(i - 1)))
     and if i < job.loads_needed() { load.starts_loading == max(plant_free, truck_free) }
 }
 
-pub proof fn run_is_prompt(job: Job, fleet: Int, loads: [Load]) {
+pub proof fn run_is_punctual(job: Job, fleet: Int, loads: [Load]) {
   require fleet >= 1, is_whole_run(job, fleet, loads)
 
-  claim is_prompt(job, fleet, loads)
+  claim is_punctual(job, fleet, loads)
 
   no_load_dawdles(job, fleet, loads)
   if loads[0].is_rejected {

@@ -101,6 +101,13 @@ fn head_start(total: Tons, capacity: Tons, loading_time: Ticks) -> i128 {
 
 // How long the paver would hold the first load, if mix didn't cool.
 pub fn Job.wanted_hold(self) -> Ticks {
+  claim never panics
+
+  spec lag = @loading_time - @capacity.units * ticks_per_hundredth_of_a_ton
+  claim if @dispatch is :prompt { result == 0 }
+  claim if @dispatch is :paced { result == @cushion + max(lag, 0) * (@loads_needed() - 1) }
+  claim result >= @cushion
+
   match @dispatch {
     :prompt => 0
     :paced => Int(@cushion + head_start(@total, @capacity, @loading_time))
@@ -109,11 +116,19 @@ pub fn Job.wanted_hold(self) -> Ticks {
 
 // Whether a load would be laid, if it queued for this long.
 pub fn Job.can_wait(self, wait: Ticks) -> Bool {
+  require 0 <= wait <= @wanted_hold()
+
+  claim never panics
+
   @cooling.temperature_at(@haul_time + wait) is some(degrees) and degrees >= @laying_temperature
 }
 
 // How long the paver holds the first load before it starts.
 pub fn Job.hold(self) -> Ticks {
+  claim never panics
+  claim result == 0 or (result == @wanted_hold() and @can_wait(result))
+  claim result == @wanted_hold() or not @can_wait(@wanted_hold())
+
   if @can_wait(@wanted_hold()) { @wanted_hold() } else { 0 }
 }
 
@@ -134,15 +149,18 @@ pub fn is_countable(
   dispatch: Dispatch,
   cushion: Ticks,
 ) -> Bool {
-  require total > 0 and capacity > 0
+  require total > 0 and capacity > 0 and cushion >= 0
 
   claim never panics
 
   // A job is refused only if those limits are too large.
   spec needed = total.units.ceil_div(capacity.units)
   spec trip = loading_time + haul_time + capacity.units * ticks_per_hundredth_of_a_ton + return_time
+  spec lag = max(loading_time - capacity.units * ticks_per_hundredth_of_a_ton, 0)
+  spec held = if dispatch is :paced { cushion + lag * (needed - 1) } else { 0 }
   claim result
-    == (needed * trip <= Int.max_value() and needed * needed * capacity.units <= Int.max_value())
+    == (held + needed * trip <= Int.max_value()
+      and needed * needed * capacity.units <= Int.max_value())
 
   loads = i128(total.units.ceil_div(capacity.units))
   round_trip =
@@ -153,6 +171,6 @@ pub fn is_countable(
 }
 
 pub proof fn counts_fit(job: Job) {
-  claim job.loads_needed() * job.round_trip() <= Int.max_value()
+  claim job.wanted_hold() + job.loads_needed() * job.round_trip() <= Int.max_value()
   claim job.loads_needed() * job.loads_needed() * job.capacity.units <= Int.max_value()
 }

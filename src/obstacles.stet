@@ -4,7 +4,7 @@ part obstacle_proofs
 import ./job { Fleet, Job, laying_time }
 import ./search
 import ./simulation { Load, ever_waits_for_a_truck, simulate, spoils }
-import ./tally { Tally, is_paved_without_stopping, laid_loads, stop_lengths }
+import ./tally { Tally, does_the_job, is_paved_without_stopping, laid_loads, stop_lengths }
 import ./units { Degrees, Tons }
 
 pub type Obstacle =
@@ -30,15 +30,20 @@ spec fn is_plant_slow(job: Job) -> Bool {
 pub spec fn bears_out(job: Job, fleet: Int, loads: [Load], obstacle: Obstacle) -> Bool {
   opaque
 
-  works = is_paved_without_stopping(job, loads)
+  works = does_the_job(job, loads)
   match obstacle {
     :cannot_wait => not works
+      and not job.can_wait(job.wanted_hold())
+      and loads.first() is some(first)
+      and not first.is_rejected
+      and first.turn == first.arrives
     :arrives_cold(degrees) => degrees < job.laying_temperature and every load in loads {
       load.is_rejected and (load.temperature else job.cooling.last().temperature) == degrees
     }
     :table_ends_on_the_road => job.cooling.last().age < job.haul_time
       and every load in loads { load.is_rejected and load.temperature is none }
-    :slow_plant => is_plant_slow(job) and not works
+    :slow_plant =>
+      is_plant_slow(job) and job.hold() == 0 and not is_paved_without_stopping(job, loads)
     // It isn't enough that a smaller fleet fails, as that may be the plant's fault.
     :too_few_trucks(fewest) => fewest > job.max_trucks
       and if fleet < fewest {
@@ -64,7 +69,13 @@ pub spec fn bears_out(job: Job, fleet: Int, loads: [Load], obstacle: Obstacle) -
 // Lists what the planner has to change, for a job on which the search found no fleet.
 pub fn find(job: Job) -> List<Obstacle> {
   claim never panics
-  claim not result.is_empty()
+
+  // There's always a reason, unless the job is paced and a fleet within the limit works.
+  claim if result.is_empty() {
+    job.dispatch is :paced
+      and fewest_trucks(job) <= job.max_trucks
+      and if simulate(job, fewest_trucks(job)) returns run { does_the_job(job, run.loads) }
+  }
 
   // Each reason is true of every fleet, even one that's over the limit.
   claim every fleet: Fleet {
@@ -75,7 +86,7 @@ pub fn find(job: Job) -> List<Obstacle> {
 
   // A planner who's only told to get more trucks can count on that many.
   claim if result is [:too_few_trucks(fewest)] {
-    if simulate(job, fewest) returns run { is_paved_without_stopping(job, run.loads) }
+    if simulate(job, fewest) returns run { does_the_job(job, run.loads) }
   }
 
   // The warning about that fleet comes straight after it's named, and beside no other reason.
@@ -83,16 +94,21 @@ pub fn find(job: Job) -> List<Obstacle> {
     result is [:too_few_trucks(fewest), :also_spoils(tried, _)] and tried == fewest
   }
 
+  claim if job.dispatch is :paced {
+    every obstacle in result { obstacle is not :spoils_in_queue(_) | :also_spoils(_, _) }
+  }
+
   // None is left out, except that spoilage is only blamed when nothing else is in the way.
+  claim (result.first() == :cannot_wait) == (job.can_wait(0) and job.hold() < job.wanted_hold())
   claim result.has(:table_ends_on_the_road) == (job.cooling.temperature_at(job.haul_time) is none)
   claim result.any(obstacle => obstacle is :arrives_cold(_))
     == ((job.cooling.temperature_at(job.haul_time) else job.cooling.last().temperature)
       < job.laying_temperature)
-  claim result.has(:slow_plant) == is_plant_slow(job)
+  claim result.has(:slow_plant) == (is_plant_slow(job) and job.hold() == 0)
   claim result.any(obstacle => obstacle is :too_few_trucks(_))
     == (job.capacity * job.max_trucks < job.total
-      and job.max_trucks * laying_time(job.capacity) < job.round_trip()
-      and job.max_trucks * job.loading_time < job.round_trip())
+      and job.max_trucks * laying_time(job.capacity) < job.round_trip() + job.hold()
+      and job.max_trucks * job.loading_time < job.round_trip() + job.hold())
 
   var obstacles = List<Obstacle>()
   if job.can_wait(0) and not job.can_wait(job.wanted_hold()) { obstacles.push(:cannot_wait) }
@@ -110,7 +126,11 @@ pub fn find(job: Job) -> List<Obstacle> {
   if fewest > job.max_trucks { obstacles.push(:too_few_trucks(fewest)) }
 
   // A paced job's loads never spoil in the queue.
-  if job.dispatch is :paced { return obstacles }
+  if job.dispatch is :paced {
+    proof are_borne_out(job, obstacles)
+    proof pacing_needs_only_trucks(job)
+    return obstacles
+  }
 
   if obstacles.is_empty() {
     // The plant and the trucks could keep up, so only rejected loads can stop the paver.
@@ -123,6 +143,14 @@ pub fn find(job: Job) -> List<Obstacle> {
 
   proof are_borne_out(job, obstacles)
   obstacles
+}
+
+// A planner who's told that no fleet works is always told why.
+pub proof fn there_is_a_reason(job: Job, extent: search.Extent) {
+  claim if search.search(job, extent) returns found
+      and simulate(job, fewest_trucks(job)) returns _ {
+    if found.smallest is none { not find(job).is_empty() }
+  }
 }
 
 // Spoilage is what's left when no other reason fits, and this shows that it's never a guess: if the
@@ -141,6 +169,6 @@ pub proof fn spoilage_is_real(job: Job, extent: search.Extent, fewest: Fleet, fl
 pub proof fn raising_the_limit_works(job: Job, fewest: Fleet) {
   spec raised = Job { ..job, max_trucks: fewest }
   claim if simulate(job, fewest) returns _ and simulate(raised, fewest) returns run {
-    if find(job) == [:too_few_trucks(fewest)] { is_paved_without_stopping(raised, run.loads) }
+    if find(job) == [:too_few_trucks(fewest)] { does_the_job(raised, run.loads) }
   }
 }

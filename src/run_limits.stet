@@ -12,19 +12,28 @@ spec fn earlier_reorders(loads: [Load]) -> Int {
 }
 
 // A load that spoils takes none of the paver's time, so each settled load adds at most a round
-// trip.
+// trip to the hold.
 proof fn time_is_limited(job: Job, fleet: Int, loads: [Load]) {
   require fleet >= 1, is_dispatched(job, fleet, loads)
 
   claim 0 <= settled(loads) <= job.loads_needed()
   claim every load in loads {
-    0 <= load.starts_loading and load.returns <= settled(loads) * job.round_trip()
+    0 <= load.starts_loading and load.returns <= job.hold() + settled(loads) * job.round_trip()
   }
 
-  claim every time in reorders(loads) { time <= settled(loads) * job.round_trip() }
+  claim plant_free_time(job, loads.last()) <= job.hold() + settled(loads) * job.round_trip()
+  claim loads.size == 0 or settled(loads) >= 1
+  claim every time in reorders(loads) { time <= job.hold() + settled(loads) * job.round_trip() }
   claim every load in loads { keeps_time(job, load) and is_judged_fairly(job, load) }
 
+  if loads.size == 1 { first_load_never_spoils(job, fleet, loads[0]) }
   if loads.size > 0 { time_is_limited(job, fleet, loads[..loads.size - 1]) }
+
+  // A paced plant's wait for the pace fits in the last load's round trip, as that load is settled.
+  if job.dispatch is :paced and loads.last() is some(last) {
+    waits_never_grow(job, fleet, loads)
+    shorter_wait_is_safe(job, last)
+  }
 }
 
 // A replacement is ordered when the paver is free, so it can't wait, and spoil, unless another load
@@ -40,6 +49,7 @@ proof fn loads_are_limited(job: Job, fleet: Int, loads: [Load]) {
   claim loads.size <= job.loads_needed() + earlier_reorders(loads)
   claim job.loads_needed() + earlier_reorders(loads) <= settled(loads) * job.loads_needed()
 
+  if loads.size == 1 { first_load_never_spoils(job, fleet, loads[0]) }
   if loads.size > 1 { loads_are_limited(job, fleet, loads[..loads.size - 1]) }
 }
 
@@ -53,6 +63,7 @@ proof fn run_fits(job: Job, fleet: Int, loads: [Load]) {
     next_plant_time(job, loads) <= latest
       and next_truck_time(fleet, loads) <= latest
       and (loads.last()?.leaves_paver else 0) <= latest
+      and job.hold() <= latest
   }
 
   time_is_limited(job, fleet, loads)

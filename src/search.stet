@@ -4,7 +4,7 @@
 // that fails says nothing about a smaller one. So every size is tried in turn, with no bisection.
 import ./job { Fleet, Job }
 import ./simulation { simulate }
-import ./tally { Tally, is_paved_without_stopping }
+import ./tally { Tally, does_the_job }
 
 pub type Extent = until_one_works | every_fleet
 
@@ -28,13 +28,13 @@ pub fn search(job: Job, extent: Extent) -> Search {
   claim never panics
   claim terminates
   claim if result.smallest is some(fleet) {
-    fleet <= job.max_trucks and is_paved_without_stopping(job, simulate(job, fleet).loads)
+    fleet <= job.max_trucks and does_the_job(job, simulate(job, fleet).loads)
   }
 
   // No smaller fleet works, and if none was found, then none within the limit does.
   claim every fleet in 1..=job.max_trucks {
     if result.smallest is none or (result.smallest is some(found) and fleet < found) {
-      if simulate(job, fleet) returns run { not is_paved_without_stopping(job, run.loads) }
+      if simulate(job, fleet) returns run { not does_the_job(job, run.loads) }
     }
   }
 

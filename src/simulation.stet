@@ -7,7 +7,7 @@
 //
 // Every truck takes the same time on the road, so none overtakes another. That lets each load be
 // worked out from the ones before it, with no queue of events.
-part dispatch_rule, run_limits, run_tons
+part dispatch_rule, paced_runs, run_limits, run_tons
 
 import ./job { Fleet, Job, counts_fit, laying_time, ticks_per_hundredth_of_a_ton }
 import ./units { Degrees, Ticks, Tons }
@@ -64,11 +64,12 @@ spec fn can_follow(earlier: Load, later: Load, is_same_truck: Bool) -> Bool {
 // A load that spoiled in the queue, and not on the road.
 pub spec fn spoils(load: Load) -> Bool { load.is_rejected and load.turn > load.arrives }
 
-// No run takes longer than a truck that made every trip in turn. `is_countable` rests on this.
+// No run takes longer than the hold, and then a truck that made every trip in turn. `is_countable`
+// rests on this.
 pub spec fn is_within_limits(job: Job, loads: [Load]) -> Bool {
   needed = job.loads_needed()
   loads.size <= needed * needed and every load in loads {
-    0 <= load.starts_loading and load.returns <= needed * job.round_trip()
+    0 <= load.starts_loading and load.returns <= job.hold() + needed * job.round_trip()
   }
 }
 
@@ -118,6 +119,12 @@ pub fn simulate(job: Job, fleet: Fleet) -> Run {
   claim lays_all_or_nothing(job, result.loads), leaves_only_the_last_load(job, result.loads)
   claim is_a_run(job, result.loads)
   claim is_whole_run(job, fleet, result.loads)
+
+  // A paced job never rejects mix that arrives hot enough.
+  claim if job.dispatch is :paced and job.cooling.temperature_at(job.haul_time) is some(degrees) {
+    degrees < job.laying_temperature or every load in result.loads { not load.is_rejected }
+  }
+
   claim result.is_short_of_trucks == ever_waits_for_a_truck(job, fleet, result.loads)
 
   needed = job.loads_needed()
@@ -130,8 +137,8 @@ pub fn simulate(job: Job, fleet: Fleet) -> Run {
     invariant unlaid >= 0 and loads.sum(load => load.laid) + unlaid == job.total
     invariant unlaid.units > (needed + reorder_times.size - loads.size - 1) * job.capacity.units
     invariant is_dispatched(job, fleet, loads) and reorder_times == reorders(loads)
-    invariant plant_free == (loads.last()?.leaves_plant else 0)
-    invariant paver_free == (loads.last()?.leaves_paver else 0)
+    invariant plant_free == plant_free_time(job, loads.last())
+    invariant paver_free == paver_free_time(job, loads.last())
 
     proof run_fits(job, fleet, loads)
     number = loads.size
@@ -152,6 +159,7 @@ pub fn simulate(job: Job, fleet: Fleet) -> Run {
   }
 
   proof tons_are_placed(job, fleet, loads)
+  proof pacing_spoils_nothing(job, fleet, loads)
   Run { fleet, loads, is_short_of_trucks }
 }
 

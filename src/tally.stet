@@ -26,6 +26,13 @@ pub spec fn is_paved_without_stopping(job: Job, loads: [Load]) -> Bool {
     and every i in 1..accepted.size { accepted[i].turn <= accepted[i - 1].leaves_paver }
 }
 
+// What it means for a fleet to work: the paver never stops, and every load has the cushion to
+// spare.
+pub spec fn does_the_job(job: Job, loads: [Load]) -> Bool {
+  is_paved_without_stopping(job, loads)
+    and every load in loads { load.arrives + job.cushion <= load.turn }
+}
+
 pub spec fn laid_loads(loads: [Load]) -> [Load] { loads.filter(load => not load.is_rejected) }
 
 // The length of each stop, which is any time between one load that's laid and the next.
@@ -47,14 +54,18 @@ pub fn Tally.of(job: Job, loads: [Load]) -> Tally {
   claim result.loaded == job.capacity * loads.size
   claim result.rejected == job.capacity * loads.count(load => load.is_rejected)
   claim result.laid == loads.filter(load => not load.is_rejected).sum(load => load.laid)
-  claim result.works == is_paved_without_stopping(job, loads)
+  claim result.works == does_the_job(job, loads)
   claim result.stops == stop_lengths(laid_loads(loads)).size
   claim result.stopped_time == stop_lengths(laid_loads(loads)).sum()
   claim (result.stops == 0) == (result.stopped_time == 0)
   claim result.start == laid_loads(loads).first()?.turn
   claim result.finish == laid_loads(loads).last()?.leaves_paver
   claim result.loads_past_table == loads.count(load => load.temperature is none)
-  claim every load in loads { load.turn - load.arrives <= result.longest_wait }
+  claim every load in loads {
+    result.shortest_wait <= load.turn - load.arrives <= result.longest_wait
+  }
+
+  claim any load in loads { load.turn - load.arrives == result.shortest_wait }
   claim loads.is_empty() or any load in loads { load.turn - load.arrives == result.longest_wait }
 
   // What's left over is less than a truckload, and it's all in the last truck.
