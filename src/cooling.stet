@@ -53,19 +53,12 @@ pub proof fn never_warms(cooling: Cooling, younger: Int, older: Int, a: Degrees?
   if rows.find_where(row => row.age >= younger) is some(i)
       and rows.find_where(row => row.age >= older) is some(j)
       and a is some(warmer)
-      and b is some(cooler) {
-    if j == 0 {
-      prove warmer == cooler
-    } else if i == j {
-      prove is_on_line(rows[j - 1], rows[j], younger, warmer)
-      prove is_on_line(rows[j - 1], rows[j], older, cooler)
-      line_falls(rows[j - 1], rows[j], younger, older, warmer, cooler)
-    } else {
-      // The rows from i to j - 1 lie between the two ages.
-      if i > 0 { line_stays_between(rows[i - 1], rows[i], younger, warmer) }
-      line_stays_between(rows[j - 1], rows[j], older, cooler)
-      prove warmer >= rows[i].temperature >= rows[j - 1].temperature >= cooler
-    }
+      and b is some(cooler)
+      and i < j {
+    // The rows from i to j - 1 lie between the two ages.
+    if i > 0 { line_stays_between(rows[i - 1], rows[i], younger, warmer) }
+    line_stays_between(rows[j - 1], rows[j], older, cooler)
+    prove warmer >= rows[i].temperature >= rows[j - 1].temperature >= cooler
   }
 }
 
@@ -74,20 +67,6 @@ proof fn line_stays_between(earlier: Reading, later: Reading, age: Int, temperat
   require is_on_line(earlier, later, age, temperature)
 
   claim earlier.temperature >= temperature >= later.temperature
-}
-
-proof fn line_falls(
-  earlier: Reading,
-  later: Reading,
-  younger: Int,
-  older: Int,
-  a: Degrees,
-  b: Degrees,
-) {
-  require earlier.age < younger <= older <= later.age, earlier.temperature >= later.temperature
-  require is_on_line(earlier, later, younger, a), is_on_line(earlier, later, older, b)
-
-  claim a >= b
 }
 
 // Whether this is the straight line's temperature at this age, rounded down to a hundredth.

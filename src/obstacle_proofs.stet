@@ -76,8 +76,6 @@ proof fn hold_covers_the_lag(job: Job, i: Int) {
   spec spare = job.hold() + i * laying_time(job.capacity) - i * job.time_per_load()
   claim spare >= job.cushion
   claim if i == job.loads_needed() - 1 { spare == job.cushion }
-
-  mul_monotonic(i, job.loads_needed() - 1, job.time_per_load() - laying_time(job.capacity))
 }
 
 // If the paver never idles, no load's turn is later than if every load before it were laid in full.
@@ -123,13 +121,12 @@ proof fn too_few_trucks_fail(job: Job, fleet: Int, loads: [Load]) {
 
   round_trip_outlasts(job, fleet)
   if never_idles(loads) and not loads[0].is_rejected {
-    prove loads[0].turn == job.earliest_start()
-    prove loads[fleet].starts_loading >= job.held_round_trip()
     if job.hold() == 0 {
       turn_is_no_later(job, fleet, loads, fleet)
     } else {
-      turn_is_no_later(job, fleet, loads, last)
       loadings_keep_apart(job, fleet, loads, fleet, last)
+
+      // The last loading is late, and the hold allowed for no lateness.
       prove loads[last].starts_loading > last * job.time_per_load()
       hold_covers_the_lag(job, last)
     }
@@ -163,8 +160,6 @@ proof fn round_trip_is_covered(job: Job, fleet: Int) {
   require fewest_trucks(job) <= fleet < job.loads_needed()
 
   claim job.held_round_trip() <= fleet * job.time_per_load()
-
-  mul_monotonic(fewest_trucks(job), fleet, job.time_per_load())
 }
 
 // If the plant and the trucks can keep up, and no load is rejected, then each is there for its
@@ -227,6 +222,7 @@ proof fn obstacles_decide_the_run(job: Job, fleet: Int, loads: [Load]) {
     // The second load isn't there when the first is done.
     prove loads[1].turn > loads[0].leaves_paver
   } else if not is_held_enough(job) {
+    // The hold was dropped, so the first load is short of its cushion.
     prove loads[0].turn < loads[0].arrives + job.cushion
   } else if fleet < fewest_trucks(job) {
     too_few_trucks_fail(job, fleet, loads)

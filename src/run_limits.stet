@@ -69,5 +69,4 @@ proof fn run_fits(job: Job, fleet: Int, loads: [Load]) {
   time_is_limited(job, fleet, loads)
   if loads.size > 0 { loads_are_limited(job, fleet, loads) }
   counts_fit(job)
-  mul_monotonic(settled(loads), job.loads_needed(), job.loads_needed())
 }
