@@ -45,6 +45,18 @@ sed 's/loading minutes: 4/loading minutes: 9/; s/max trucks: 10/max trucks: 1000
 expect_exit 1 "$PROGRAM" slow.job
 expect_text out 'The plant is too slow'
 
+expect_exit 0 "$PROGRAM" "$examples/paced.job"
+expect_text out 'keeps the paver moving with 5 minutes to spare is 6'
+expect_text out '    1      4  06:36     09:44'
+
+# 100,000 paced loads spoil nothing, even with a truck for each, and the search still ends early.
+sed 's/total tons: 390/total tons: 2000000/; s/max trucks: 10/max trucks: 1000000000/' \
+  "$examples/paced.job" > long_paced.job
+expect_exit 0 "$PROGRAM" long_paced.job --all --trucks 100000
+expect_text out 'Any larger fleet does just the same as 6 trucks'
+expect_text out 'Loaded     2,000,000.00  tons, in 100,000 loads'
+expect_text out '100000      1  19:48 (day +555)  20:32 (day +555)'
+
 expect_exit 2 "$PROGRAM" missing
 expect_text err 'no such file or folder'
 
