@@ -3,7 +3,7 @@
 // A load seldom takes a whole number of minutes to lay: 20 tons at 180 tons an hour take 6 2/3. If
 // that were rounded, a truck that's just in time could seem late. So a tick is a hundredth of a
 // minute divided by the paver's rate in hundredths, which makes every time a whole number.
-import ./cooling { Cooling }
+import ./cooling { Cooling, gives_one_answer }
 import ./units { Degrees, Minutes, Ticks, TimeOfDay, Tons, TonsPerHour }
 
 // An hour has 6,000 hundredths of a minute, and the rate cancels out.
@@ -119,6 +119,20 @@ pub fn Job.can_wait(self, wait: Ticks) -> Bool {
   require 0 <= wait <= @wanted_hold()
 
   claim never panics
+  claim every answer: Degrees? {
+    if @cooling.gives(@haul_time + wait, answer) {
+      result == (answer is some(known) and known >= @laying_temperature)
+    }
+  } by {
+    if @cooling.gives(@haul_time + wait, answer) {
+      gives_one_answer(
+        @cooling,
+        @haul_time + wait,
+        answer,
+        @cooling.temperature_at(@haul_time + wait),
+      )
+    }
+  }
 
   @cooling.temperature_at(@haul_time + wait) is some(degrees) and degrees >= @laying_temperature
 }
