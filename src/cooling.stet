@@ -57,7 +57,7 @@ pub proof fn never_warms(cooling: Cooling, younger: Int, older: Int, a: Degrees?
       and i < j {
     // The rows from i to j - 1 lie between the two ages.
     if i > 0 { line_stays_between(rows[i - 1], rows[i], younger, warmer) }
-    line_stays_between(rows[j - 1], rows[j], older, cooler)
+    line_stays_between(rows[j - 1], rows[j], older, cooler)  // The same, from the other side.
     prove warmer >= rows[i].temperature >= rows[j - 1].temperature >= cooler
   }
 }

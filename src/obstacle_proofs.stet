@@ -216,7 +216,6 @@ proof fn obstacles_decide_the_run(job: Job, fleet: Int, loads: [Load]) {
     gives_one_answer(job.cooling, job.haul_time, load.temperature, on_arrival)
   }
 
-  prove loads[0].turn == loads[0].arrives + job.hold()
   simulation.shorter_wait_is_safe(job, loads[0])
   if is_plant_slow(job) and job.hold() == 0 {
     // The second load isn't there when the first is done.
@@ -254,6 +253,8 @@ proof fn pacing_needs_only_trucks(job: Job) {
 
 // What `find` has seen in the job, or in this fleet's run, when it lists an obstacle.
 spec fn applies(job: Job, fleet: Int, loads: [Load], obstacle: Obstacle) -> Bool {
+  opaque
+
   on_arrival = job.cooling.temperature_at(job.haul_time)
   match obstacle {
     :cannot_wait => job.can_wait(0) and not job.can_wait(job.wanted_hold())

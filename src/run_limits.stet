@@ -49,7 +49,6 @@ proof fn loads_are_limited(job: Job, fleet: Int, loads: [Load]) {
   claim loads.size <= job.loads_needed() + earlier_reorders(loads)
   claim job.loads_needed() + earlier_reorders(loads) <= settled(loads) * job.loads_needed()
 
-  if loads.size == 1 { first_load_never_spoils(job, fleet, loads[0]) }
   if loads.size > 1 { loads_are_limited(job, fleet, loads[..loads.size - 1]) }
 }
 

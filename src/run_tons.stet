@@ -7,13 +7,6 @@ proof fn first_load_never_spoils(job: Job, fleet: Int, load: Load) {
 
   claim load.starts_loading == 0 and load.turn == load.arrives + job.hold()
   claim not spoils(load)
-
-  gives_one_answer(
-    job.cooling,
-    job.haul_time + job.hold(),
-    load.temperature,
-    job.cooling.temperature_at(job.haul_time + job.hold()),
-  )
 }
 
 // If the first load is rejected, the paver is never busy, so no load waits, and all fare alike.
@@ -27,7 +20,6 @@ proof fn cold_mix_is_never_laid(job: Job, fleet: Int, loads: [Load]) {
   claim is_judged_fairly(job, loads[0]) and keeps_time(job, loads[0])
   claim keeps_time(job, loads[loads.size - 1])
 
-  if loads.size == 1 { first_load_never_spoils(job, fleet, loads[0]) }
   if loads.size > 1 {
     cold_mix_is_never_laid(job, fleet, loads[..loads.size - 1])
     last = loads[loads.size - 1]
