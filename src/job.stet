@@ -10,6 +10,7 @@ import ./units { Degrees, Minutes, Ticks, TimeOfDay, Tons, TonsPerHour }
 pub const ticks_per_hundredth_of_a_ton = 6000
 
 pub type Fleet = Int where it >= 1
+pub type ExtraTrucks = Int where it >= 0
 
 // A prompt plant fills each truck as soon as it can. A paced one goes no faster than the paver.
 pub type Dispatch = prompt | paced
@@ -27,6 +28,7 @@ pub data Job {
   dispatch: Dispatch = :prompt,
   cushion: Ticks = 0,  // How long before its turn each load has to arrive.
   paving_starts: TimeOfDay? = none,
+  extra_trucks: ExtraTrucks = 0,  // How many to book on top of the smallest fleet.
 }
   where total > 0 and capacity > 0 and paver_rate > 0,
     loading_time >= 0 and haul_time >= 0 and return_time >= 0,

@@ -1,6 +1,6 @@
 // Reads a job file, whose lines are `name: value`, in any order. A `#` starts a comment.
 import ./cooling { Cooling, Reading }
-import ./job { Dispatch, Fleet, Job, is_countable, to_ticks }
+import ./job { Dispatch, ExtraTrucks, Fleet, Job, is_countable, to_ticks }
 import ./units { Degrees, Minutes, Ticks, TimeOfDay, Tons, TonsPerHour }
 
 // A mistake in the file. It has no line if it's about the file as a whole.
@@ -22,6 +22,7 @@ table Setting        | label: Str            | is_needed: Bool {
   dispatch           | "dispatch"            | false
   cushion            | "cushion minutes"     | false
   paving_starts      | "paving starts"       | false
+  extra_trucks       | "extra trucks"        | false
 }
 
 type Number = Decimal(2)
@@ -143,6 +144,7 @@ fn Entries.job(self) -> Job {
   max_trucks = @given(:max_trucks).fleet()
   cooling = @cooling_table(paver_rate)
   cushion = @cushion(paver_rate)
+  extra_trucks = @extra_trucks()
   if not is_countable(total, capacity, loading_time, haul_time, return_time, @dispatch, cushion) {
     fail Mistake { line: none, message: too_large }
   }
@@ -160,6 +162,7 @@ fn Entries.job(self) -> Job {
     dispatch: @dispatch,
     cushion,
     paving_starts: @paving_starts,
+    extra_trucks,
   }
 }
 
@@ -183,6 +186,15 @@ fn Entries.cushion(self, paver_rate: TonsPerHour) -> Ticks {
   }
 
   given.ticks(paver_rate)
+}
+
+fn Entries.extra_trucks(self) -> ExtraTrucks {
+  Entry { line, value } = @numbers.get(:extra_trucks) else return 0
+  if value < 0 or value % 1 != 0 {
+    fail mistake(line, "the number of extra trucks has to be a whole number, and 0 or more")
+  }
+
+  value.to_int(:down)
 }
 
 fn Entries.cooling_table(self, paver_rate: TonsPerHour) -> Cooling {

@@ -169,6 +169,29 @@ test "any other time is refused" {
     == "12: \"paving starts\" was already given on line 11"
 }
 
+test "extra trucks are 0 unless they're given, with either dispatch" {
+  dispatch = each("", "dispatch: paced")
+  plain = parse(with_lines(dispatch))
+  expect plain.extra_trucks == 0
+  for (written, extra_trucks) in [("0", 0), ("2", 2), ("2.0", 2), ("9e16", 9 * 10.pow(16))] {
+    expect parse(with_lines("Extra Trucks: {written}\n{dispatch}")) == Job { ..plain, extra_trucks }
+  }
+}
+
+test "extra trucks are a whole number, 0 or more, and are given once" {
+  for number in ["-1", "-0.01", "0.5", "1.5"] {
+    expect mistake_in("extra trucks: {number}")
+      == "11: the number of extra trucks has to be a whole number, and 0 or more"
+  }
+
+  for number in ["", "two", "2 trucks", "2.000", "1,000"] {
+    expect mistake_in("extra trucks: {number}").starts_with("11: can't read \"{number}\"")
+  }
+
+  expect mistake_in("extra trucks: 0\nextra trucks: 0")
+    == "12: \"extra trucks\" was already given on line 11"
+}
+
 test "a damaged file never causes a panic" (position: u16, replacement: Text) {
   at = Int(position) % sample.size
   _ = parse(sample[..at] + replacement + sample[at + 1..]) catch _ { return }

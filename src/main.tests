@@ -349,6 +349,15 @@ test "a cushion with no pacing, or a time that isn't on the clock, is refused" w
   })
 }
 
+test "part of an extra truck is refused" with scenarios {
+  with_tool(() => {
+    expect run_command("-", input: overlay + "extra trucks: 1.5\n") == CommandResult {
+      exit_code: 2,
+      stderr: "asphalt: line 15: the number of extra trucks has to be a whole number, and 0 or more\n",
+    }
+  })
+}
+
 test "with no cushion, the first sentence is one line, however high the limit is" with scenarios {
   with_tool(() => {
     expect run_sample(Sample { loading: 11, max_trucks: 10.pow(16) }).stdout.starts_with(
