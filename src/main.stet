@@ -4,6 +4,7 @@
 import cli
 import io
 import system
+import ./booking
 import ./call_out
 import ./job { Fleet, Job }
 import ./job_file
@@ -37,11 +38,12 @@ fn full_report(job: Job, found: Search, options: Options) -> Text {
   claim terminates
 
   reasons: List<Obstacle> = if found.smallest is none { obstacles.find(job) } else { [] }
-  fleet = options.trucks else found.best()
+  booked = booking.book(job, found)
+  fleet = options.trucks else booked?.fleet else found.best()
   run = simulate(job, fleet)
   tally = Tally.of(job, run.loads)
-  var sections: List<Text> = [report.verdict(job, found, reasons)]
-  if report.table_warning(job, found.tallies + [tally], reasons) is some(warning) {
+  var sections: List<Text> = [report.verdict(job, found, reasons, booked)]
+  if report.table_warning(job, found.tallies + [tally], reasons, booked) is some(warning) {
     sections.push(warning)
   }
 

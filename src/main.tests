@@ -349,6 +349,104 @@ test "a cushion with no pacing, or a time that isn't on the clock, is refused" w
   })
 }
 
+const extra_trucks: Str = embed "golden/extra_trucks.txt"
+const extra_paced: Str = embed "golden/extra_paced.txt"
+const extra_cut: Str = embed "golden/extra_cut.txt"
+const extra_none_fits: Str = embed "golden/extra_none_fits.txt"
+const extra_with_5_shown: Str = embed "golden/extra_with_5_shown.txt"
+const no_extra: Str = embed "golden/no_extra.txt"
+
+fn expect_report(input: Str, stdout: Str, options: Str = "") {
+  with_tool(() => {
+    expect run_command("- {options}", input: input) == CommandResult { stdout }
+  })
+}
+
+// The example job, with another limit and some extra trucks.
+fn overlay_with_extra(max_trucks: Int, extra: Int) -> Text {
+  overlay_with(max_trucks, "130") + "extra trucks: {extra}\n"
+}
+
+test "the tons, the sheet and the timeline are those of the fleet to book" with scenarios {
+  expect_report(overlay_with_extra(10, 2) + "paving starts: 07:00\n", extra_trucks)
+}
+
+test "the fleet to book comes before the pacing, and names no cushion" with scenarios {
+  input = overlay + "dispatch: paced\ncushion minutes: 5\npaving starts: 07:00\nextra trucks: 1\n"
+  expect_report(input, extra_paced)
+}
+
+test "the limit cuts the extra trucks" with scenarios {
+  expect_report(overlay_with_extra(6, 3), extra_cut)
+}
+
+test "the limit may leave no room for an extra truck" with scenarios {
+  expect_report(overlay_with_extra(5, 1) + "dispatch: paced\n", extra_none_fits)
+}
+
+test "the limit isn't mentioned if the extra trucks just fit" with scenarios {
+  expect_report(overlay_with_extra(7, 2) + "paving starts: 07:00\n", extra_trucks)
+}
+
+test "--trucks still chooses the fleet that's shown" with scenarios {
+  expect_report(overlay_with_extra(10, 1), extra_with_5_shown, "--trucks 5")
+}
+
+test "extra trucks change nothing if no fleet works" with scenarios {
+  expect_no_fleet(overlay_with_extra(4, 2), only_too_few)
+}
+
+test "0 extra trucks change nothing" with scenarios {
+  expect_report(each(overlay, overlay_with_extra(10, 0), overlay_with_extra(5, 0)), no_extra)
+}
+
+test "extra trucks that stop the paver aren't said to keep it moving" with scenarios {
+  warning = """
+    5 trucks.
+    Booking 9 trucks would be 4 extra, but then the paver stops once, for 11 minutes
+    in all.
+    """
+  with_tool(() => {
+    nine = run_command("- --trucks 9", input: overlay).stdout
+    five = run_command("-", input: overlay).stdout
+    expect run_command("-", input: overlay_with_extra(10, 4))
+      == CommandResult { stdout: nine.replace("5 trucks.", warning) }
+    expect run_command("- --trucks 5", input: overlay_with_extra(9, 7))
+      == CommandResult { stdout: five.replace("5 trucks.", "{warning} Your limit allows no more.") }
+  })
+}
+
+test "the fleet to book comes after the smallest fleet's waste, and may waste mix too"
+    with scenarios {
+  input = Sample { total: 200, loading: 3, haul: 15, hot_minutes: 35, max_trucks: 11 }.text()
+  with_tool(() => {
+    expect run_command("-", input: input + "\nextra trucks: 5").stdout.contains(
+      "are rejected.\nBook 10 trucks. That's 5 extra, and it also keeps the paver moving.\n\n"
+    )
+  })
+}
+
+test "a short table is noted if it stops the fleet to book, whichever is shown" with scenarios {
+  input = Sample { table_minutes: 40 }.text()
+  command = each("-", "- --trucks 3")
+  with_tool(() => {
+    expect not run_command(command, input: input + "\nextra trucks: 1").stdout.contains("Note")
+    expect run_command(command, input: input + "\nextra trucks: 2").stdout.contains("Note")
+  })
+}
+
+test "a huge fleet to book is written with commas, and wrapped" with scenarios {
+  with_tool(() => {
+    ran = run_command("-", input: overlay_with_extra(9 * 10.pow(16), 9 * 10.pow(16)))
+    expect ran.stdout.starts_with("""
+      The smallest fleet that keeps the paver moving is 5 trucks.
+      Book 90,000,000,000,000,000 trucks. That's 89,999,999,999,999,995 extra, and it
+      also keeps the paver moving. Your limit allows no more.
+
+      """)
+  })
+}
+
 test "part of an extra truck is refused" with scenarios {
   with_tool(() => {
     expect run_command("-", input: overlay + "extra trucks: 1.5\n") == CommandResult {
@@ -444,7 +542,8 @@ test "numbers near the edge of an Int are either refused or reported, with no ov
 
         found = search.search(job, :every_fleet)
         expect report.load_list(job, simulate(job, 1)).size > 0
-        expect report.verdict(job, found, obstacles.find(job)).size > 0
+        booked = booking.book(Job { ..job, extra_trucks: Int.max_value() }, found)
+        expect report.verdict(job, found, obstacles.find(job), booked).size > 0
         expect report.comparison(job, found).size > 0
         for fleet in 1..=found.tallies.size {
           expect report.account(job, fleet, found.tallies[fleet - 1]).contains("Loaded")

@@ -1,6 +1,7 @@
 // Words the search's answer for the planner.
 import unicode
 import unicode/wrapping
+import ./booking { Booking }
 import ./job { Fleet, Job, laying_time }
 import ./obstacles { Obstacle }
 import ./search { Search }
@@ -12,8 +13,8 @@ const page_width = 80.0
 const shortest_wait_column = 4
 
 // The report's opening paragraph.
-pub fn verdict(job: Job, found: Search, reasons: [Obstacle]) -> Text {
-  finding(job, found, reasons) + pacing(job)
+pub fn verdict(job: Job, found: Search, reasons: [Obstacle], booked: Booking?) -> Text {
+  finding(job, found, reasons) + extra_trucks(job, booked) + pacing(job)
 }
 
 // The smallest fleet that works, or else why there's none.
@@ -43,6 +44,21 @@ fn goal(job: Job) -> Text {
 // With no cushion it's one line, even if a huge limit takes it past the edge of the page.
 fn headline(job: Job, sentence: Str) -> Text {
   if job.cushion == 0 { "{sentence}\n" } else { paragraph(sentence) }
+}
+
+// The planner is only told to book a fleet that works.
+fn extra_trucks(job: Job, booked: Booking?) -> Text {
+  Booking { fleet, extra, tally } = booked else return ""
+  if extra == 0 { return paragraph("Your limit allows no extra trucks.") }
+  count = "{extra.with_commas()} extra"
+  var text: Text = if tally.works {
+    "Book {trucks(fleet)}. That's {count}, and it also keeps the paver moving."
+  } else {
+    "Booking {trucks(fleet)} would be {count}, but then the paver {timed_outcome(job, tally)}."
+  }
+
+  if extra < job.extra_trucks { text += " Your limit allows no more." }
+  paragraph(text)
 }
 
 fn pacing(job: Job) -> Text {
@@ -138,13 +154,14 @@ fn paver_outcome(tally: Tally) -> Text {
   if tally.stops == 1 { "stops once" } else { "stops {tally.stops.with_commas()} times" }
 }
 
+fn timed_outcome(job: Job, tally: Tally) -> Text {
+  if tally.stops == 0 { return paver_outcome(tally) }
+  "{paver_outcome(tally)}, for {minutes(job, tally.stopped_time, :up)} in all"
+}
+
 // How one fleet does, and where its tons go.
 pub fn account(job: Job, fleet: Fleet, tally: Tally) -> Text {
-  var summary = "With {trucks(fleet)}, the paver {paver_outcome(tally)}"
-  if tally.stops > 0 {
-    summary += ", for {minutes(job, tally.stopped_time, :up)} in all"
-  }
-
+  var summary = "With {trucks(fleet)}, the paver {timed_outcome(job, tally)}"
   if tally.start is some(start) and tally.finish is some(finish) {
     summary += ". It starts at minute {brief(job.to_minutes(start, :half_up))}"
     summary += " and finishes at minute {brief(job.to_minutes(finish, :half_up))}"
@@ -185,12 +202,13 @@ pub fn load_list(job: Job, run: Run) -> Text {
   unicode.format_table(rows, List.filled(rows[0].size, unicode.Align.right))
 }
 
-// Warns if any of these runs, or one that a reason quotes, rejected a load that was hot enough for
-// all the table says.
-pub fn table_warning(job: Job, tallies: [Tally], reasons: [Obstacle]) -> Text? {
+// Warns if any of these runs, or one whose failure the verdict quotes, rejected a load that was hot
+// enough for all the table says.
+pub fn table_warning(job: Job, tallies: [Tally], reasons: [Obstacle], booked: Booking?) -> Text? {
   if not is_hot_to_the_end(job) { return none }
   is_outlasted = tallies.any(tally => tally.loads_past_table > 0)
     or reasons.any(obstacle => obstacle is :also_spoils(_, _))
+    or (booked?.tally is some(tally) and not tally.works and tally.loads_past_table > 0)
   if not is_outlasted { return none }
   paragraph("""
     Note: some loads were rejected only because they were older than the cooling table, which ends
