@@ -560,7 +560,9 @@ test "numbers near the edge of an Int are either refused or reported, with no ov
 fn expect_the_models_report(plan: Plan, chosen: Int?) {
   stories = List.filled_by(plan.max_trucks, i => model.play(plan, i + 1))
   best = model_report.best_fleet(stories)
-  fleet = chosen else best
+  is_booking = plan.extra_trucks > 0 and stories[best - 1].works
+  to_book = if is_booking { model_report.fleet_to_book(plan, best) } else { best }
+  fleet = chosen else to_book
   story = model.play(plan, fleet)
   options = chosen.map(trucks => "--trucks {trucks}") else ""
   ran = run_command("- --all --loads {options}", input: plan.text())
@@ -586,6 +588,15 @@ fn expect_the_models_report(plan: Plan, chosen: Int?) {
   }
 
   var quoted = stories + [story]
+  if is_booking {
+    line = model_report.booking_line(plan, best, stories[to_book - 1])
+    expect printed.contains(". {line} {if plan.is_paced { "Loads are paced" } else { "" }}")
+    expect printed.count("Your limit") == line.count("Your limit")
+    if not stories[to_book - 1].works { quoted.push(stories[to_book - 1]) }
+  } else {
+    expect not printed.contains("extra")
+  }
+
   if model_report.advice_that_fails(plan) is some((advised, trial)) {
     expect printed.contains(model_report.second_reason(plan, advised, trial))
     quoted.push(trial)
@@ -629,6 +640,60 @@ test "realistic jobs' reports have the model's figures" with scenarios {
   with_tool(() => {
     for plan in realistic_jobs() { expect_the_models_report(plan, none) }
   })
+}
+
+test "any realistic job's extra trucks have the model's figures" (
+  seed: u64,
+  extra: SmallFleet,
+  chosen: SmallFleet?,
+) with scenarios {
+  with_tool(() => {
+    for plan in draw_plans(seed) {
+      expect_the_models_report(Plan { ..plan, extra_trucks: extra }, chosen)
+    }
+  })
+}
+
+// Their queues spoil loads, so extra trucks often stop the paver, as they seldom do in drawn jobs.
+fn busy_jobs_with_extra_trucks() -> List<Plan> {
+  var plans = model.busy_jobs()
+  for i, edit plan in plans { plan.extra_trucks = 1 + i % 7 }
+  plans
+}
+
+test "busy jobs' extra trucks have the model's figures" with scenarios {
+  with_tool(() => {
+    for plan in busy_jobs_with_extra_trucks() { expect_the_models_report(plan, none) }
+  })
+}
+
+// Takes the line about extra trucks out of a report, and returns the fleet that it names.
+fn without_booking(stdout: Str) -> (Text, Int?) {
+  (verdict, some(rest)) = stdout.cut_text("\n\n") else panic("a report has several parts")
+  lines = verdict.lines()
+  from = lines.find_where(line => line.starts_with("Book") or line.starts_with("Your limit"))
+    else return (stdout, none)
+  to = lines.find_where(line => line.starts_with("Loads are paced")) else lines.size
+  fleet = (lines[from].words().get(1) else panic("the line has several words")).to_int()
+  ("{lines[..from].join("\n")}\n{lines[to..].map(line => "{line}\n").join("")}\n{rest}", fleet)
+}
+
+test "but for its new line, the report is the one that --trucks gives" with scenarios {
+  var printed = ""
+  with_tool(() => {
+    for plan in busy_jobs_with_extra_trucks() {
+      ran = run_command("-", input: plan.text())
+      (stdout, fleet) = without_booking(ran.stdout)
+      options = fleet.map(trucks => "--trucks {trucks}") else ""
+      expect run_command("- {options}", input: Plan { ..plan, extra_trucks: 0 }.text())
+        == CommandResult { ..ran, stdout }
+      printed += squeezed(ran.stdout)
+    }
+  })
+
+  for kind in ["also keeps", "but then", "moving. Your limit", "all. Your limit", "No fleet"] {
+    expect printed.count(kind) >= 3
+  }
 }
 
 // The number of trucks that the report asks for, if too few trucks is its only reason.

@@ -54,6 +54,36 @@ pub fn headline(plan: Plan, fleet: Int, best: Story) -> Text {
   "{answer} But {short(best.rejected.units)} tons {fate}"
 }
 
+// Adds one extra truck at a time, for as long as the limit allows.
+pub fn fleet_to_book(plan: Plan, smallest: Int) -> Int {
+  var fleet = smallest
+  for _ in 0..plan.extra_trucks {
+    if fleet < plan.max_trucks { fleet += 1 }
+  }
+
+  fleet
+}
+
+// The line about extra trucks. `story` is the run of the fleet to book.
+pub fn booking_line(plan: Plan, smallest: Int, story: Story) -> Text {
+  if smallest == plan.max_trucks { return "Your limit allows no extra trucks." }
+  fleet = fleet_to_book(plan, smallest)
+  cut = if smallest + plan.extra_trucks > plan.max_trucks {
+    " Your limit allows no more."
+  } else {
+    ""
+  }
+
+  if story.works {
+    return "Book {fleet} trucks. That's {fleet - smallest} extra, and it also keeps the paver moving.{cut}"
+  }
+
+  squeezed("""
+    Booking {fleet} trucks would be {fleet - smallest} extra, but then the paver {outcome(story)},
+    for {in_words(story.stopped_minutes.hundredths_above())} in all.{cut}
+    """)
+}
+
 // The last line of a paced job's opening paragraph.
 pub fn pacing(plan: Plan) -> Text {
   laying = model.minutes_to_lay(plan, plan.capacity)

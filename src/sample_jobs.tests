@@ -19,6 +19,7 @@ pub data Plan {
   is_paced: Bool = false,
   cushion: Minutes = 0,
   paving_starts: Int? = none,  // In minutes since midnight.
+  extra_trucks: Int = 0,
 }
 
 pub fn Plan.text(self) -> Text {
@@ -35,6 +36,7 @@ pub fn Plan.text(self) -> Text {
   for row in @cooling { text += "\nafter {row.minutes} minutes: {row.degrees}" }
   if @is_paced { text += "\ndispatch: paced" }
   if @cushion > 0 { text += "\ncushion minutes: {@cushion}" }
+  if @extra_trucks > 0 { text += "\nextra trucks: {@extra_trucks}" }
   if @paving_starts is some(time) {
     text += "\npaving starts: {time / 60}:{(time % 60).zero_pad(2)}"
   }
