@@ -35,6 +35,8 @@ fn read_job(file: cli.FileOrDash) -> Job {
 }
 
 fn full_report(job: Job, found: Search, options: Options) -> Text {
+  proved require if found.smallest is some(smallest) { smallest <= job.max_trucks }
+
   claim terminates
 
   reasons: List<Obstacle> = if found.smallest is none { obstacles.find(job) } else { [] }

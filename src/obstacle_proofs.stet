@@ -300,3 +300,20 @@ proof fn are_borne_out(job: Job, obstacles: [Obstacle]) {
     if simulate(job, fleet) returns run { is_borne_out(job, fleet, run.loads, obstacles) }
   }
 }
+
+// Once a fleet works, only a queue that spoils loads and stops the paver can undo a larger one.
+pub proof fn more_trucks_only_spoil(job: Job, fleet: Fleet, larger: Fleet) {
+  require fleet <= larger
+
+  claim if simulate(job, fleet) returns run and simulate(job, larger) returns other {
+    if does_the_job(job, run.loads) and not does_the_job(job, other.loads) {
+      job.dispatch is :prompt and stop_lengths(laid_loads(other.loads)).size > 0
+    }
+  }
+
+  if simulate(job, fleet) returns run and simulate(job, larger) returns other {
+    obstacles_decide_the_run(job, fleet, run.loads)
+    obstacles_decide_the_run(job, larger, other.loads)
+    if not other.loads[0].is_rejected { hot_mix_fails_in_the_queue(job, larger, other.loads) }
+  }
+}
