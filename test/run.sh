@@ -57,6 +57,17 @@ expect_text out 'Any larger fleet does just the same as 6 trucks'
 expect_text out 'Loaded     2,000,000.00  tons, in 100,000 loads'
 expect_text out '100000      1  19:48 (day +555)  20:32 (day +555)'
 
+# The fleet to book is simulated too, and only said to work if it does.
+{ cat long.job; echo 'extra trucks: 4'; } > extra.job
+expect_exit 0 "$PROGRAM" extra.job
+expect_text out 'Booking 9 trucks would be 4 extra, but then the paver stops'
+expect_text out 'With 9 trucks, the paver stops'
+
+{ cat long_paced.job; echo 'extra trucks: 9e16'; } > extra_paced.job
+expect_exit 0 "$PROGRAM" extra_paced.job
+expect_text out "Book 1,000,000,000 trucks. That's 999,999,994 extra, and it also keeps"
+expect_text out '100000      1  19:48 (day +555)  20:32 (day +555)'
+
 expect_exit 2 "$PROGRAM" missing
 expect_text err 'no such file or folder'
 
