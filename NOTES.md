@@ -43,9 +43,9 @@
 - `extra trucks` is read like `max trucks`, so "2.0" is a whole number.
 - "Your limit allows no more." is only said if the limit cuts the extra trucks, and not if they just
   fit. It's said even if the fleet to book stops the paver.
-- The fleet to book gets no row of its own in the comparison. If `--trucks` shows another fleet, its
-  rejected tons aren't shown, and they count toward the note about a short table only if it stops
-  the paver.
+- The fleet to book gets no row of its own in the comparison. If `--trucks` shows another fleet,
+  the tons that the fleet to book rejects aren't shown, and count toward the note about a short
+  table only if it stops the paver.
 - Cooling counts from the end of loading.
 - A load that's older than the cooling table is rejected. The report says that the table ran out,
   unless that happened in the queue and the last row is already too cold.
