@@ -416,6 +416,31 @@ test "extra trucks that stop the paver aren't said to keep it moving" with scena
   })
 }
 
+test "the extra trucks stop short of the first fleet that doesn't work" with scenarios {
+  // 9 to 12 trucks stop the paver, though 13 don't.
+  input = each(overlay_with_extra(10, 4), overlay_with_extra(13, 8), overlay_with_extra(9, 7))
+  booking = """
+    5 trucks.
+    Book 8 trucks. That's 3 extra, and it also keeps the paver moving. With 9
+    trucks, the paver would stop.
+    """
+  with_tool(() => {
+    eight = run_command("- --trucks 8", input: overlay).stdout
+    five = run_command("-", input: overlay).stdout
+    expect run_command("-", input: input)
+      == CommandResult { stdout: eight.replace("5 trucks.", booking) }
+    expect run_command("- --trucks 5", input: input)
+      == CommandResult { stdout: five.replace("5 trucks.", booking) }
+  })
+}
+
+const first_extra_stops: Str = embed "golden/first_extra_stops.txt"
+
+test "no extra truck is booked if the first would stop the paver" with scenarios {
+  input = overlay_with(10, "138") + "extra trucks: 2\npaving starts: 7:00\n"
+  expect_report(input, first_extra_stops)
+}
+
 test "the fleet to book comes after the smallest fleet's waste, and may waste mix too"
     with scenarios {
   input = Sample { total: 200, loading: 3, haul: 15, hot_minutes: 35, max_trucks: 11 }.text()
