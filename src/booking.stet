@@ -16,7 +16,7 @@ pub data Booking {
 
 // Returns none if no fleet works, or the job asks for no extra trucks.
 pub fn book(job: Job, found: Search) -> Booking? {
-  proved require if found.smallest is some(fleet) { fleet <= job.max_trucks }
+  proved require found.is_for(job)
 
   claim never panics
   claim (result is none) == (job.extra_trucks == 0 or found.smallest is none)
@@ -29,6 +29,13 @@ pub fn book(job: Job, found: Search) -> Booking? {
   claim if result is some(booked) { booked.fleet <= job.max_trucks }
   claim if result is some(booked) and simulate(job, booked.fleet) returns run {
     booked.tally == Tally.of(job, run.loads) and booked.tally.works == does_the_job(job, run.loads)
+  }
+
+  // The paver keeps moving however many of the extra trucks don't turn up.
+  claim if result is some(booked) and found.smallest is some(smallest) {
+    every fleet in smallest..=booked.fleet {
+      if simulate(job, fleet) returns run { does_the_job(job, run.loads) }
+    }
   }
 
   if job.extra_trucks == 0 { return none }

@@ -35,7 +35,7 @@ fn read_job(file: cli.FileOrDash) -> Job {
 }
 
 fn full_report(job: Job, found: Search, options: Options) -> Text {
-  proved require if found.smallest is some(smallest) { smallest <= job.max_trucks }
+  proved require found.is_for(job)
 
   claim terminates
 

@@ -24,6 +24,13 @@ spec fn is_first_that_works(fleet: Int?, tallies: [Tally]) -> Bool {
   fleet is some(found) and found == index + 1
 }
 
+// Each row is the run of one of this job's fleets.
+pub spec fn Search.is_for(self, job: Job) -> Bool {
+  @tallies.size <= job.max_trucks and every i in 0..@tallies.size {
+    if simulate(job, i + 1) returns run { @tallies[i] == Tally.of(job, run.loads) }
+  }
+}
+
 pub fn search(job: Job, extent: Extent) -> Search {
   claim never panics
   claim terminates
