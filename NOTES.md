@@ -1,12 +1,7 @@
 # Notes
 
 ## Open questions about the spec
-- **What should be booked if the extra trucks stop the paver?** The ticket has the report say that
-  the fleet to book "also keeps the paver moving", but a longer queue can spoil loads. In
-  examples/overlay.job 5 trucks work, and with `extra trucks: 4`, 9 don't. Rule 3 comes first, so
-  there the line is "Booking 9 trucks would be 4 extra, but then the paver stops once, for 11
-  minutes in all." The tons, the sheet and the timeline are still those of 9 trucks, and the exit
-  code is still 0. Would you rather be told to book the largest smaller fleet that works, here 8?
+None.
 
 ## Rules that must always hold
 1. A load that's below the laying temperature at its turn is never laid, and a load that's hot
@@ -14,7 +9,7 @@
 2. Every ton loaded is laid, rejected or left over, and no more is laid than the job asks for. Less
    than a truckload is left over, all of it from the last load.
 3. A fleet that's said to work lays the whole job, and the paver never stops once it has started.
-   That goes for the fleet to book too.
+   That goes for every fleet from the smallest up to the one that I'm told to book.
 4. No smaller fleet works than the one reported, and it's within my limit.
 5. If I'm told that no fleet works, none within my limit does, and I'm told why. Each reason is
    true, and so are its figures.
@@ -42,10 +37,10 @@
 - A fleet may work although some of its loads are rejected. The report shows the rejected tons.
 - `extra trucks` is read like `max trucks`, so "2.0" is a whole number.
 - "Your limit allows no more." is only said if the limit cuts the extra trucks, and not if they just
-  fit. It's said even if the fleet to book stops the paver.
-- The fleet to book gets no row of its own in the comparison. If `--trucks` shows another fleet,
-  the tons that the fleet to book rejects aren't shown, and count toward the note about a short
-  table only if it stops the paver.
+  fit. A fleet that "would stop" is only named if it was asked for, and is within the limit.
+- Neither the fleet to book nor one that "would stop" gets a row of its own in the comparison. If
+  `--trucks` shows another fleet, the tons that the fleet to book rejects aren't shown, and don't
+  count toward the note about a short table. Those of a fleet that "would stop" do.
 - Cooling counts from the end of loading.
 - A load that's older than the cooling table is rejected. The report says that the table ran out,
   unless that happened in the queue and the last row is already too cold.

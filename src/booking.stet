@@ -1,7 +1,7 @@
 // Adds the planner's extra trucks to the smallest fleet.
 //
-// More trucks make a longer queue, which may spoil loads and stop the paver. So the fleet to book
-// is simulated too, and isn't taken to work just because a smaller one does.
+// More trucks make a longer queue, which may spoil loads and stop the paver, and any of them may
+// not turn up. So they're added one by one, and each fleet on the way has to work.
 import ./job { ExtraTrucks, Fleet, Job }
 import ./obstacles
 import ./search { Search }
@@ -10,8 +10,9 @@ import ./tally { Tally, does_the_job }
 
 pub data Booking {
   fleet: Fleet,
-  extra: Int,  // The extra trucks that fit within the limit.
+  extra: Int,  // How many more than the smallest fleet.
   tally: Tally,
+  one_too_many: Tally?,  // The run with one more truck, if its failure cut the extra trucks.
 }
 
 // Returns none if no fleet works, or the job asks for no extra trucks.
@@ -20,15 +21,25 @@ pub fn book(job: Job, found: Search) -> Booking? {
 
   claim never panics
   claim (result is none) == (job.extra_trucks == 0 or found.smallest is none)
+
+  // The extra trucks are only cut by the limit, or by a fleet that really fails.
   claim if result is some(booked) and found.smallest is some(smallest) {
-    booked.fleet == min(smallest + job.extra_trucks, job.max_trucks)
+    wanted = min(smallest + job.extra_trucks, job.max_trucks)
+    smallest <= booked.fleet <= wanted
       and booked.extra == booked.fleet - smallest
+      and (booked.one_too_many is none) == (booked.fleet == wanted)
   }
 
-  // The planner is never told to book more than the limit, or that a fleet works when it doesn't.
+  claim if result is some(booked) and booked.one_too_many is some(failed) {
+    if simulate(job, booked.fleet + 1) returns run {
+      failed == Tally.of(job, run.loads) and not does_the_job(job, run.loads)
+    }
+  }
+
+  // The planner is never told to book more than the limit, or given another fleet's figures.
   claim if result is some(booked) { booked.fleet <= job.max_trucks }
   claim if result is some(booked) and simulate(job, booked.fleet) returns run {
-    booked.tally == Tally.of(job, run.loads) and booked.tally.works == does_the_job(job, run.loads)
+    booked.tally == Tally.of(job, run.loads)
   }
 
   // The paver keeps moving however many of the extra trucks don't turn up.
@@ -40,21 +51,47 @@ pub fn book(job: Job, found: Search) -> Booking? {
 
   if job.extra_trucks == 0 { return none }
   smallest = try found.smallest
-  extra = min(job.extra_trucks, job.max_trucks - smallest)
-  fleet = smallest + extra
-  Booking { fleet, extra, tally: Tally.of(job, simulate(job, fleet).loads) }
+  most = smallest + min(job.extra_trucks, job.max_trucks - smallest)
+  var tally = found.tallies[smallest - 1]
+  for fleet in smallest..most {
+    invariant if simulate(job, fleet) returns run { tally == Tally.of(job, run.loads) }
+    invariant every tried in smallest..=fleet {
+      if simulate(job, tried) returns run { does_the_job(job, run.loads) }
+    }
+
+    // With --all, the search has already tried the next fleet.
+    var is_saturated = false
+    next = found.tallies.get(fleet) else {
+      run = simulate(job, fleet + 1)
+      is_saturated = not run.is_short_of_trucks
+      proof simulation.larger_fleets_do_the_same(job, fleet + 1)
+      Tally.of(job, run.loads)
+    }
+
+    if not next.works {
+      return Booking { fleet, extra: fleet - smallest, tally, one_too_many: next }
+    }
+
+    tally = next
+    if is_saturated { break }  // Any more trucks would only stand at the plant.
+  }
+
+  Booking { fleet: most, extra: most - smallest, tally, one_too_many: none }
 }
 
-// The report has no words for a fleet to book that fails in any other way than by a stop.
+// The report says that one truck too many would stop the paver, and has no words for other
+// failures.
 pub proof fn fails_only_by_stopping(job: Job, extent: search.Extent) {
   claim if search.search(job, extent) returns found and simulate(job, found.best()) returns _ {
-    if book(job, found) is some(booked) and simulate(job, booked.fleet) returns _ {
-      booked.tally.works or (job.dispatch is :prompt and booked.tally.stops > 0)
+    if book(job, found) is some(booked) and booked.one_too_many is some(failed) {
+      if simulate(job, booked.fleet + 1) returns _ { job.dispatch is :prompt and failed.stops > 0 }
     }
   }
 
-  if search.search(job, extent) returns found and book(job, found) is some(booked) {
-    obstacles.more_trucks_only_spoil(job, found.best(), booked.fleet)
+  if search.search(job, extent) returns found
+      and book(job, found) is some(booked)
+      and booked.one_too_many is not none {
+    obstacles.more_trucks_only_spoil(job, found.best(), booked.fleet + 1)
   }
 }
 

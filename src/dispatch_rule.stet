@@ -82,7 +82,19 @@ pub proof fn late_truck_is_waited_for(job: Job, fleet: Int, loads: [Load], i: In
   }
 }
 
-pub proof fn spare_trucks_change_nothing(job: Job, fleet: Int, larger: Int, a: [Load], b: [Load]) {
+pub proof fn larger_fleets_do_the_same(job: Job, fleet: Fleet) {
+  claim every larger: Fleet {
+    if larger >= fleet and simulate(job, fleet) returns run and not run.is_short_of_trucks {
+      if simulate(job, larger) returns other { other.loads == run.loads }
+    }
+  } by {
+    if simulate(job, fleet) returns run and simulate(job, larger) returns other {
+      spare_trucks_change_nothing(job, fleet, larger, run.loads, other.loads)
+    }
+  }
+}
+
+proof fn spare_trucks_change_nothing(job: Job, fleet: Int, larger: Int, a: [Load], b: [Load]) {
   require 1 <= fleet <= larger, not ever_waits_for_a_truck(job, fleet, a)
   require is_whole_run(job, fleet, a), is_whole_run(job, larger, b)
 

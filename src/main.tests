@@ -400,22 +400,6 @@ test "0 extra trucks change nothing" with scenarios {
   expect_report(each(overlay, overlay_with_extra(10, 0), overlay_with_extra(5, 0)), no_extra)
 }
 
-test "extra trucks that stop the paver aren't said to keep it moving" with scenarios {
-  warning = """
-    5 trucks.
-    Booking 9 trucks would be 4 extra, but then the paver stops once, for 11 minutes
-    in all.
-    """
-  with_tool(() => {
-    nine = run_command("- --trucks 9", input: overlay).stdout
-    five = run_command("-", input: overlay).stdout
-    expect run_command("-", input: overlay_with_extra(10, 4))
-      == CommandResult { stdout: nine.replace("5 trucks.", warning) }
-    expect run_command("- --trucks 5", input: overlay_with_extra(9, 7))
-      == CommandResult { stdout: five.replace("5 trucks.", "{warning} Your limit allows no more.") }
-  })
-}
-
 test "the extra trucks stop short of the first fleet that doesn't work" with scenarios {
   // 9 to 12 trucks stop the paver, though 13 don't.
   input = each(overlay_with_extra(10, 4), overlay_with_extra(13, 8), overlay_with_extra(9, 7))
@@ -434,6 +418,17 @@ test "the extra trucks stop short of the first fleet that doesn't work" with sce
   })
 }
 
+test "a fleet that would stop isn't named unless it was asked for, and is within the limit"
+    with scenarios {
+  with_tool(() => {
+    expect run_command("-", input: overlay_with_extra(10, 3)).stdout
+      .contains("That's 3 extra, and it also keeps the paver moving.\n\n")
+    expect run_command("-", input: overlay_with_extra(8, 4)).stdout.contains(
+      "That's 3 extra, and it also keeps the paver moving. Your limit\nallows no more.\n\n"
+    )
+  })
+}
+
 const first_extra_stops: Str = embed "golden/first_extra_stops.txt"
 
 test "no extra truck is booked if the first would stop the paver" with scenarios {
@@ -441,17 +436,16 @@ test "no extra truck is booked if the first would stop the paver" with scenarios
   expect_report(input, first_extra_stops)
 }
 
-test "the fleet to book comes after the smallest fleet's waste, and may waste mix too"
-    with scenarios {
+test "the fleet to book comes after the smallest fleet's waste" with scenarios {
+  // 10 trucks work, but 6 to 9 don't.
   input = Sample { total: 200, loading: 3, haul: 15, hot_minutes: 35, max_trucks: 11 }.text()
   with_tool(() => {
-    expect run_command("-", input: input + "\nextra trucks: 5").stdout.contains(
-      "are rejected.\nBook 10 trucks. That's 5 extra, and it also keeps the paver moving.\n\n"
-    )
+    expect run_command("-", input: input + "\nextra trucks: 5").stdout
+      .contains("are rejected.\nBook no extra trucks. With 6 trucks, the paver would stop.\n\n")
   })
 }
 
-test "a short table is noted if it stops the fleet to book, whichever is shown" with scenarios {
+test "a short table is noted if it cuts the extra trucks, whichever fleet is shown" with scenarios {
   input = Sample { table_minutes: 40 }.text()
   command = each("-", "- --trucks 3")
   with_tool(() => {
@@ -461,8 +455,10 @@ test "a short table is noted if it stops the fleet to book, whichever is shown" 
 }
 
 test "a huge fleet to book is written with commas, and wrapped" with scenarios {
+  // The mix stays hot enough in any queue.
+  input = overlay_with(9 * 10.pow(16), "112") + "after 200 minutes: 112\nextra trucks: 9e16\n"
   with_tool(() => {
-    ran = run_command("-", input: overlay_with_extra(9 * 10.pow(16), 9 * 10.pow(16)))
+    ran = run_command("-", input: input)
     expect ran.stdout.starts_with("""
       The smallest fleet that keeps the paver moving is 5 trucks.
       Book 90,000,000,000,000,000 trucks. That's 89,999,999,999,999,995 extra, and it
@@ -586,7 +582,7 @@ fn expect_the_models_report(plan: Plan, chosen: Int?) {
   stories = List.filled_by(plan.max_trucks, i => model.play(plan, i + 1))
   best = model_report.best_fleet(stories)
   is_booking = plan.extra_trucks > 0 and stories[best - 1].works
-  to_book = if is_booking { model_report.fleet_to_book(plan, best) } else { best }
+  to_book = if is_booking { model_report.fleet_to_book(plan, stories) } else { best }
   fleet = chosen else to_book
   story = model.play(plan, fleet)
   options = chosen.map(trucks => "--trucks {trucks}") else ""
@@ -614,10 +610,10 @@ fn expect_the_models_report(plan: Plan, chosen: Int?) {
 
   var quoted = stories + [story]
   if is_booking {
-    line = model_report.booking_line(plan, best, stories[to_book - 1])
+    line = model_report.booking_lines(plan, stories)
     expect printed.contains(". {line} {if plan.is_paced { "Loads are paced" } else { "" }}")
     expect printed.count("Your limit") == line.count("Your limit")
-    if not stories[to_book - 1].works { quoted.push(stories[to_book - 1]) }
+    expect printed.count("would stop") == line.count("would stop")
   } else {
     expect not printed.contains("extra")
   }
@@ -716,7 +712,7 @@ test "but for its new line, the report is the one that --trucks gives" with scen
     }
   })
 
-  for kind in ["also keeps", "but then", "moving. Your limit", "all. Your limit", "No fleet"] {
+  for kind in ["also keeps", "would stop", "Book no", "moving. Your limit", "No fleet"] {
     expect printed.count(kind) >= 3
   }
 }

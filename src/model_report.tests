@@ -54,34 +54,42 @@ pub fn headline(plan: Plan, fleet: Int, best: Story) -> Text {
   "{answer} But {short(best.rejected.units)} tons {fate}"
 }
 
-// Adds one extra truck at a time, for as long as the limit allows.
-pub fn fleet_to_book(plan: Plan, smallest: Int) -> Int {
-  var fleet = smallest
+// Adds one extra truck at a time, for as long as the limit allows and the fleet works. There's a
+// story for each fleet within the limit.
+pub fn fleet_to_book(plan: Plan, stories: [Story]) -> Int {
+  var fleet = best_fleet(stories)
   for _ in 0..plan.extra_trucks {
-    if fleet < plan.max_trucks { fleet += 1 }
+    if fleet < plan.max_trucks and stories[fleet].works { fleet += 1 }
   }
 
   fleet
 }
 
-// The line about extra trucks. `story` is the run of the fleet to book.
-pub fn booking_line(plan: Plan, smallest: Int, story: Story) -> Text {
+// The first fleet that was asked for, is within the limit, and doesn't work.
+pub fn fleet_that_would_stop(plan: Plan, stories: [Story]) -> Int? {
+  smallest = best_fleet(stories)
+  for fleet in smallest..=min(smallest + plan.extra_trucks, plan.max_trucks) {
+    if not stories[fleet - 1].works { return fleet }
+  }
+
+  none
+}
+
+// What's said about extra trucks.
+pub fn booking_lines(plan: Plan, stories: [Story]) -> Text {
+  smallest = best_fleet(stories)
   if smallest == plan.max_trucks { return "Your limit allows no extra trucks." }
-  fleet = fleet_to_book(plan, smallest)
-  cut = if smallest + plan.extra_trucks > plan.max_trucks {
+  cut: Text = if fleet_that_would_stop(plan, stories) is some(too_many) {
+    " With {too_many} trucks, the paver would stop."
+  } else if smallest + plan.extra_trucks > plan.max_trucks {
     " Your limit allows no more."
   } else {
     ""
   }
 
-  if story.works {
-    return "Book {fleet} trucks. That's {fleet - smallest} extra, and it also keeps the paver moving.{cut}"
-  }
-
-  squeezed("""
-    Booking {fleet} trucks would be {fleet - smallest} extra, but then the paver {outcome(story)},
-    for {in_words(story.stopped_minutes.hundredths_above())} in all.{cut}
-    """)
+  fleet = fleet_to_book(plan, stories)
+  if fleet == smallest { return "Book no extra trucks.{cut}" }
+  "Book {fleet} trucks. That's {fleet - smallest} extra, and it also keeps the paver moving.{cut}"
 }
 
 // The last line of a paced job's opening paragraph.

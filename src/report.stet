@@ -46,18 +46,22 @@ fn headline(job: Job, sentence: Str) -> Text {
   if job.cushion == 0 { "{sentence}\n" } else { paragraph(sentence) }
 }
 
-// The planner is only told to book a fleet that works.
+// What to book, and why that's fewer trucks than were asked for, if it is.
 fn extra_trucks(job: Job, booked: Booking?) -> Text {
-  Booking { fleet, extra, tally } = booked else return ""
-  if extra == 0 { return paragraph("Your limit allows no extra trucks.") }
-  count = "{extra.with_commas()} extra"
-  var text: Text = if tally.works {
-    "Book {trucks(fleet)}. That's {count}, and it also keeps the paver moving."
+  Booking { fleet, extra, one_too_many, .. } = booked else return ""
+  if extra == 0 and one_too_many is none { return paragraph("Your limit allows no extra trucks.") }
+  var text: Text = if extra == 0 {
+    "Book no extra trucks."
   } else {
-    "Booking {trucks(fleet)} would be {count}, but then the paver {timed_outcome(job, tally)}."
+    "Book {trucks(fleet)}. That's {extra.with_commas()} extra, and it also keeps the paver moving."
   }
 
-  if extra < job.extra_trucks { text += " Your limit allows no more." }
+  if one_too_many is not none {
+    text += " With {trucks(fleet + 1)}, the paver would stop."
+  } else if extra < job.extra_trucks {
+    text += " Your limit allows no more."
+  }
+
   paragraph(text)
 }
 
@@ -154,14 +158,13 @@ fn paver_outcome(tally: Tally) -> Text {
   if tally.stops == 1 { "stops once" } else { "stops {tally.stops.with_commas()} times" }
 }
 
-fn timed_outcome(job: Job, tally: Tally) -> Text {
-  if tally.stops == 0 { return paver_outcome(tally) }
-  "{paver_outcome(tally)}, for {minutes(job, tally.stopped_time, :up)} in all"
-}
-
 // How one fleet does, and where its tons go.
 pub fn account(job: Job, fleet: Fleet, tally: Tally) -> Text {
-  var summary = "With {trucks(fleet)}, the paver {timed_outcome(job, tally)}"
+  var summary = "With {trucks(fleet)}, the paver {paver_outcome(tally)}"
+  if tally.stops > 0 {
+    summary += ", for {minutes(job, tally.stopped_time, :up)} in all"
+  }
+
   if tally.start is some(start) and tally.finish is some(finish) {
     summary += ". It starts at minute {brief(job.to_minutes(start, :half_up))}"
     summary += " and finishes at minute {brief(job.to_minutes(finish, :half_up))}"
@@ -208,7 +211,7 @@ pub fn table_warning(job: Job, tallies: [Tally], reasons: [Obstacle], booked: Bo
   if not is_hot_to_the_end(job) { return none }
   is_outlasted = tallies.any(tally => tally.loads_past_table > 0)
     or reasons.any(obstacle => obstacle is :also_spoils(_, _))
-    or (booked?.tally is some(tally) and not tally.works and tally.loads_past_table > 0)
+    or (booked?.one_too_many is some(tally) and tally.loads_past_table > 0)
   if not is_outlasted { return none }
   paragraph("""
     Note: some loads were rejected only because they were older than the cooling table, which ends

@@ -82,16 +82,7 @@ pub fn search(job: Job, extent: Extent) -> Search {
     if tally.works and smallest is none { smallest = fleet }
     if tally.works and extent is :until_one_works { break }
     if not run.is_short_of_trucks {
-      prove every larger: Fleet {
-        if larger >= fleet {
-          if simulate(job, larger) returns other { other.loads == run.loads }
-        }
-      } by {
-        if simulate(job, larger) returns other {
-          simulation.spare_trucks_change_nothing(job, fleet, larger, run.loads, other.loads)
-        }
-      }
-
+      proof simulation.larger_fleets_do_the_same(job, fleet)
       return Search { tallies, smallest, is_saturated: fleet < job.max_trucks }
     }
   }

@@ -57,11 +57,11 @@ expect_text out 'Any larger fleet does just the same as 6 trucks'
 expect_text out 'Loaded     2,000,000.00  tons, in 100,000 loads'
 expect_text out '100000      1  19:48 (day +555)  20:32 (day +555)'
 
-# The fleet to book is simulated too, and only said to work if it does.
-{ cat long.job; echo 'extra trucks: 4'; } > extra.job
+# Extra trucks are tried one by one, but only until a fleet fails or more would change nothing.
+{ sed 's/max trucks: 10/max trucks: 9e16/' long.job; echo 'extra trucks: 9e16'; } > extra.job
 expect_exit 0 "$PROGRAM" extra.job
-expect_text out 'Booking 9 trucks would be 4 extra, but then the paver stops'
-expect_text out 'With 9 trucks, the paver stops'
+expect_text out "Book 8 trucks. That's 3 extra, and it also keeps the paver moving. With 9"
+expect_text out 'With 8 trucks, the paver keeps moving'
 
 { cat long_paced.job; echo 'extra trucks: 9e16'; } > extra_paced.job
 expect_exit 0 "$PROGRAM" extra_paced.job
