@@ -468,6 +468,39 @@ test "a huge fleet to book is written with commas, and wrapped" with scenarios {
   })
 }
 
+const paced_overlay: Str = embed "../examples/paced.job"
+const stand_by_prompt: Str = embed "golden/stand_by_prompt.txt"
+const stand_by_paced: Str = embed "golden/stand_by_paced.txt"
+const stand_by_with_no_load: Str = embed "golden/stand_by_with_no_load.txt"
+
+test "the extra trucks are called out with the first truck" with scenarios {
+  expect_report(paced_overlay + "extra trucks: 2\n", stand_by_paced)
+}
+
+test "only the extra trucks that are booked stand by" with scenarios {
+  expect_report(overlay_with_extra(13, 8) + "paving starts: 7:00\n", stand_by_prompt)
+}
+
+test "an extra truck with no load stands by too, but gets no row" with scenarios {
+  expect_report(paced_overlay.replace("390", "60") + "extra trucks: 2\n", stand_by_with_no_load)
+}
+
+test "no truck stands by with --trucks, even for the fleet to book" with scenarios {
+  with_tool(() => {
+    stdout = run_command("- --trucks 8", input: paced_overlay + "extra trucks: 2\n").stdout
+    expect stdout.contains("  07:24     09:12\n    8      2  07:32     09:20\n\nTimeline")
+  })
+}
+
+test "the line about standing by is written with commas and days, and wrapped" with scenarios {
+  input = paced_overlay.replace("trucks: 10", "trucks: 5000").replace("07:00", "0:10")
+  with_tool(() => {
+    expect run_command("-", input: input + "extra trucks: 1000\n").stdout.contains(
+      "\nTrucks 7 to 1,006 stand by from 23:46 (day -1), to take any missing truck's\nturn.\n\n"
+    )
+  })
+}
+
 test "part of an extra truck is refused" with scenarios {
   with_tool(() => {
     expect run_command("-", input: overlay + "extra trucks: 1.5\n") == CommandResult {

@@ -27,7 +27,8 @@ Truck  Loads  At plant  Back
     4      3  07:00     09:36
     5      3  07:08     09:44
     6      3  07:16     09:48
-    7      2  07:24     09:04
+    7      2  06:36     09:04
+Truck 7 stands by from 06:36, to take any missing truck's turn.
 
 Timeline, at 2 minutes to a column
 Paver:  # laying   ! stopped

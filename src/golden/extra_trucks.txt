@@ -23,8 +23,9 @@ Truck  Loads  At plant  Back
     3      3  06:49     09:28
     4      3  06:53     09:36
     5      3  06:57     09:44
-    6      3  07:01     09:48
-    7      2  07:05     09:04
+    6      3  06:41     09:48
+    7      2  06:41     09:04
+Trucks 6 to 7 stand by from 06:41, to take any missing truck's turn.
 
 Timeline, at 2 minutes to a column
 Paver:  # laying   ! stopped
