@@ -1,6 +1,7 @@
 // These tests run the real main on a simulated machine.
 import server/scenarios { CommandResult, run_command, start_command }
 import ./drawn_jobs { draw_plans, realistic_jobs }
+import ./fraction { Fraction, exact }
 import ./model { SmallFleet }
 import ./model_report { squeezed }
 import ./sample_jobs { Plan, Row, Sample }
@@ -718,6 +719,71 @@ fn busy_jobs_with_extra_trucks() -> List<Plan> {
 test "busy jobs' extra trucks have the model's figures" with scenarios {
   with_tool(() => {
     for plan in busy_jobs_with_extra_trucks() { expect_the_models_report(plan, none) }
+  })
+}
+
+fn minute_of_day(time: Str) -> Int {
+  [hour, minute] =
+    time[..5].split(':').filter_map(digits => digits.to_int()) else panic("that isn't a time")
+  60 * hour + minute
+}
+
+// When the drivers would come, by the sheet, with the earliest first.
+fn arrivals(stdout: Str) -> List<Int> {
+  (_, some(sheet)) = stdout.cut_text("Back\n") else panic("there's no sheet")
+  var times = Map<Int, Int>()
+  for line in sheet.cut_text("\n\n").0.lines() {
+    words = line.words().list()
+    if words[0].to_int() is some(truck) {
+      times[truck] = minute_of_day(words[2])
+    } else if line.cut_text(" by from ") is (names, some(time)) {
+      named = names.words().filter_map(word => word.to_int())
+      for truck in named[0]..=named[named.size - 1] {
+        _ = times.get_or_insert(truck, minute_of_day(time))
+      }
+    }
+  }
+
+  times.values().sorted()
+}
+
+// The trucks that do come have to be in time for the run of a fleet of their own size. At worst,
+// those that are missing are the ones that were called first.
+fn expect_cover_for_missing_trucks(plan: Plan) {
+  noon = 12 * 60
+  stdout = run_command("-", input: Plan { ..plan, paving_starts: noon }.text()).stdout
+  words = (stdout.cut_text("\nBook ").1 else return).words().list()
+  booked = words[0].to_int() else return
+  extra = words[3].to_int() else panic("the line counts the extra trucks")
+  called = arrivals(stdout)
+  expect called.size == booked
+
+  for missing in 0..=extra {
+    story = model.play(plan, booked - missing)
+    start = story.start else panic("a fleet that works starts the paver")
+    expect story.works
+    for i, arrival in called[missing..] {
+      load = story.deliveries.first_where(load => load.truck == i + 1) else continue
+      needed = Fraction(noon).minus(start).plus(load.loaded_at).minus(exact(plan.loading))
+      expect not needed.is_below(Fraction(arrival))
+    }
+  }
+}
+
+test "any realistic job's sheet covers for as many missing trucks as there are extras" (
+  seed: u64,
+  extra: SmallFleet,
+) with scenarios {
+  with_tool(() => {
+    for plan in draw_plans(seed) {
+      expect_cover_for_missing_trucks(Plan { ..plan, extra_trucks: extra, max_trucks: 24 })
+    }
+  })
+}
+
+test "busy jobs' sheets cover for as many missing trucks as there are extras" with scenarios {
+  with_tool(() => {
+    for plan in busy_jobs_with_extra_trucks() { expect_cover_for_missing_trucks(plan) }
   })
 }
 
