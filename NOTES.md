@@ -25,6 +25,8 @@ None.
     that it got before there were such settings. The same goes for `extra trucks`.
 13. I'm never told to book more trucks than my limit.
 14. Extra trucks never change the smallest fleet, the reasons or the exit code.
+15. If no more trucks are missing than the extras booked, the sheet has the rest at the plant in
+    time.
 
 ## Other rules that a user would notice
 - Unless the job is paced, the plant sends each truck as soon as it can, so the first loads queue,
@@ -72,6 +74,7 @@ None.
 - The report's first sentence is wrapped only if it names a cushion.
 - The call-out sheet counts from the paver's start, after any hold. Its days all have 24 hours, so
   it knows nothing of the clocks changing.
+- The line about standing by is prose, so it has "Trucks 7 to 1,006" where a row has "1006".
 - The timeline is scaled to at most three bands of 60 columns. A short stage may not show in it,
   but a stop or a rejection always marks its column.
 - A job has no size limit, except that one whose times or tons could overflow 64 bits is refused.

@@ -14,7 +14,7 @@ test clock {
 fn sheet_of(plan: Plan, fleet: Int, paving_starts: TimeOfDay) -> Text {
   job = plan.job()
   run = simulate(job, fleet)
-  sheet(job, run, run.loads[0].turn, paving_starts)
+  sheet(job, run, fleet, run.loads[0].turn, paving_starts)
 }
 
 test "a driver is called early and expected late, even by a hundredth of a minute" {

@@ -52,7 +52,8 @@ fn full_report(job: Job, found: Search, options: Options) -> Text {
   sections.push(report.comparison(job, found))
   sections.push(report.account(job, fleet, tally))
   if job.paving_starts is some(paving_starts) and tally.start is some(start) {
-    sections.push(call_out.sheet(job, run, start, paving_starts))
+    regulars = options.trucks else found.best()
+    sections.push(call_out.sheet(job, run, regulars, start, paving_starts))
   }
 
   sections.push(timeline.draw(job, run))

@@ -604,7 +604,7 @@ test "numbers near the edge of an Int are either refused or reported, with no ov
           expect report.account(job, fleet, found.tallies[fleet - 1]).contains("Loaded")
           run = simulate(job, fleet)
           expect timeline.draw(job, run).starts_with("Timeline")
-          expect call_out.sheet(job, run, run.loads[0].turn, 1439).starts_with("Call-out")
+          expect call_out.sheet(job, run, 1, run.loads[0].turn, 1439).starts_with("Call-out")
         }
       }
     }
@@ -667,7 +667,7 @@ fn expect_the_models_report(plan: Plan, chosen: Int?) {
     expect not printed.contains("outlast")
   }
 
-  sheet = model_report.call_out_sheet(plan, fleet, story)
+  sheet = model_report.call_out_sheet(plan, fleet, chosen else best, story)
   expect printed.contains(squeezed("{model_report.account(fleet, story)} {sheet} Timeline"))
   expect printed.ends_with(model_report.load_list(plan, story))
 

@@ -183,22 +183,28 @@ fn on_the_clock(minutes: Int) -> Text {
   if day < 0 { "{time} (day -{-day})" } else if day > 0 { "{time} (day +{day})" } else { time }
 }
 
-// It's empty if there's no sheet.
-pub fn call_out_sheet(plan: Plan, fleet: Int, story: Story) -> Text {
+// It's empty if there's no sheet. The trucks that are numbered above `regulars` are extras.
+pub fn call_out_sheet(plan: Plan, fleet: Int, regulars: Int, story: Story) -> Text {
   paving_starts = plan.paving_starts else return ""
   start = story.start else return ""
   minute_0 = Fraction(paving_starts).minus(start)
   var text =
     "Call-out sheet, for paving from {on_the_clock(paving_starts)} Truck Loads At plant Back"
+  var truck_1_time = ""
   for truck in 1..=fleet {
     loads = story.deliveries.filter(load => load.truck == truck)
     last = loads.last() else continue
     at_plant = minute_0.plus(loads[0].loaded_at).minus(exact(plan.loading))
     back = minute_0.plus(last.leaves).plus(exact(plan.back))
-    text += " {truck} {loads.size} {on_the_clock(at_plant.top.floor_div(at_plant.bottom))}"
+    time = on_the_clock(at_plant.top.floor_div(at_plant.bottom))
+    if truck == 1 { truck_1_time = time }
+    text += " {truck} {loads.size} {if truck > regulars { truck_1_time } else { time }}"
     text += " {on_the_clock(back.top.ceil_div(back.bottom))}"
   }
 
+  duty = "by from {truck_1_time}, to take any missing truck's turn."
+  if fleet == regulars + 1 { text += " Truck {fleet} stands {duty}" }
+  if fleet > regulars + 1 { text += " Trucks {regulars + 1} to {fleet} stand {duty}" }
   text
 }
 

@@ -237,7 +237,7 @@ fn cell(job: Job, time: Ticks, rounding: Round = :half_up) -> Text {
   job.to_minutes(time, rounding).text().with_commas()
 }
 
-fn paragraph(prose: Str, bullet: Str = "") -> Text {
+pub fn paragraph(prose: Str, bullet: Str = "") -> Text {
   width = page_width - F64(bullet.size)
   rows = wrapping.at_spaces(prose.replace("\n", " "), width, word => F64(word.size))
   bullet + rows.join("\n" + " ".repeat(bullet.size)) + "\n"

@@ -66,7 +66,8 @@ expect_text out 'With 8 trucks, the paver keeps moving'
 { cat long_paced.job; echo 'extra trucks: 9e16'; } > extra_paced.job
 expect_exit 0 "$PROGRAM" extra_paced.job
 expect_text out "Book 1,000,000,000 trucks. That's 999,999,994 extra, and it also keeps"
-expect_text out '100000      1  19:48 (day +555)  20:32 (day +555)'
+expect_text out '100000      1  06:36     20:32 (day +555)'
+expect_text out 'Trucks 7 to 1,000,000,000 stand by from 06:36'
 
 expect_exit 2 "$PROGRAM" missing
 expect_text err 'no such file or folder'
