@@ -274,6 +274,25 @@ test "pacing saves mix that can't queue, and --all ends when more trucks change 
   })
 }
 
+const pacing_would_work: Str = embed "golden/pacing_would_work.txt"
+
+test "if no fleet works but a paced one would, the report says so" with scenarios {
+  expect_no_fleet(overlay_with(10, "145") + each("", "dispatch: prompt\n"), pacing_would_work)
+}
+
+test "pacing isn't suggested if the paced job would be too large to accept" with scenarios {
+  // Two trucks would do, but the head start doesn't fit beside two round trips.
+  input = Sample { total: 40, loading: 3 * 10.pow(12) }.text()
+    .replace("after 100.00 minutes: 50.00", "after 4e12 minutes: 150")
+  with_tool(() => {
+    expect run_command("-", input: input + "\ndispatch: paced").stderr.contains("too large")
+    ran = run_command("-", input: input)
+    expect ran.exit_code == 1 and not ran.stdout.contains("paced")
+    expect run_command("-", input: input.replace("minutes: 3", "minutes: 2")).stdout
+      .contains("With \"dispatch: paced\", 2 trucks would")
+  })
+}
+
 const head_start: Str = embed "golden/head_start.txt"
 
 test "a head start lets a slow plant keep the paver moving" with scenarios {
