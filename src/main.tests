@@ -863,3 +863,43 @@ test "realistic jobs that are only short of trucks work with those asked for" wi
     for plan in realistic_jobs() { expect_the_advice_to_work(plan) }
   })
 }
+
+// The fleet that a prompt job's report promises for pacing, or none if it doesn't speak of pacing.
+fn promised_fleet(stdout: Str) -> Int? {
+  if not stdout.contains("paced") { return none }
+  last_line = stdout.cut_text("\n\n").0.lines().last() else panic("a report has a first paragraph")
+  fleet = last_line.words().get(3)?.to_int() else panic("the promise has no number")
+  expect last_line == "With \"dispatch: paced\", {fleet} trucks would keep the paver moving."
+  fleet
+}
+
+// Pacing is suggested just when it's needed and would help. Returns whether it was.
+fn expect_true_advice_on_pacing(plan: Plan) -> Bool {
+  prompt = run_command("-", input: Plan { ..plan, is_paced: false, cushion: 0 }.text())
+  when_paced = run_command("-", input: Plan { ..plan, is_paced: true, cushion: 0 }.text())
+  promised = promised_fleet(prompt.stdout)
+  expect (promised is not none) == (prompt.exit_code == 1 and when_paced.exit_code == 0)
+  fleet = promised else return false
+  expect when_paced.stdout.starts_with(
+    "The smallest fleet that keeps the paver moving is {fleet} trucks.\n"
+  )
+  true
+}
+
+test "any realistic job is told of just the fleet that pacing would give it" (seed: u64)
+    with scenarios {
+  with_tool(() => {
+    for plan in draw_plans(seed) { _ = expect_true_advice_on_pacing(plan) }
+  })
+}
+
+test "realistic jobs are told of just the fleet that pacing would give them" with scenarios {
+  var told = 0
+  with_tool(() => {
+    for plan in realistic_jobs() {
+      if expect_true_advice_on_pacing(plan) { told += 1 }
+    }
+  })
+
+  expect told >= 10
+}
