@@ -22,11 +22,13 @@ None.
 10. A paced job never rejects mix that arrives hot enough, whatever the fleet.
 11. In a fleet that's said to work, every load arrives at least my cushion before its turn.
 12. A job that doesn't give `dispatch`, `cushion minutes` or `paving starts` gets exactly the report
-    that it got before there were such settings. The same goes for `extra trucks`.
+    that it got before there were such settings, but for the line that says pacing would work.
+    The same goes for `extra trucks`.
 13. I'm never told to book more trucks than my limit.
 14. Extra trucks never change the smallest fleet, the reasons or the exit code.
 15. If no more trucks are missing than the extras booked, the sheet has the rest at the plant in
     time.
+16. If I'm told that a paced fleet would work, pacing the job gives just that fleet.
 
 ## Other rules that a user would notice
 - Unless the job is paced, the plant sends each truck as soon as it can, so the first loads queue,

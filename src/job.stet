@@ -154,6 +154,17 @@ pub fn Job.earliest_start(self) -> Ticks { @loading_time + @haul_time + @hold() 
 // How long the first truck takes to come back, if its load is laid.
 pub fn Job.held_round_trip(self) -> Ticks { @round_trip() + @hold() }
 
+// The same job with a paced plant. It's none if that job would be refused, for too long a hold.
+pub fn Job.paced(self) -> Job? {
+  if not is_countable(
+    @total, @capacity, @loading_time, @haul_time, @return_time, :paced, @cushion,
+  ) {
+    return none
+  }
+
+  Job { ..self, dispatch: :paced }
+}
+
 // Whether the times and tons of every fleet's run fit in an Int. If a job needs n loads, a run
 // takes at most the hold, n round trips and n * n loads, as run_limits.stet proves.
 pub fn is_countable(

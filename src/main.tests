@@ -135,7 +135,8 @@ test "if no fleet works, the report says why" with scenarios {
       == none_of_six
         + "The plant is too slow. It takes 11 minutes to fill a truck, and the paver "
         + "lays that load in 10 minutes. More trucks can't help. The paver is stopped for the "
-        + "least time with 4 trucks."
+        + "least time with 4 trucks. With \"dispatch: paced\", 4 trucks would keep the paver "
+        + "moving."
     expect verdict_of(Sample { hot_minutes: 10 })
       .starts_with(none_of_six + "Loads spoil in the queue. It takes 3 trucks to supply the paver")
   })
@@ -651,6 +652,8 @@ fn expect_the_models_report(plan: Plan, chosen: Int?) {
   if plan.is_paced {
     expect ran.stdout.contains("\n{model_report.pacing(plan)}\n\n")
     expect not printed.contains("queue.")
+  } else if not stories[best - 1].works and model_report.pacing_advice(plan) is some(advice) {
+    expect ran.stdout.contains("\n{advice}\n\n") and printed.count("paced") == 1
   } else {
     expect not printed.contains("paced")
   }

@@ -102,6 +102,17 @@ pub fn pacing(plan: Plan) -> Text {
   "{text} The first is held for {in_words(hold.nearest_hundredths())}."
 }
 
+// The last line of a prompt job's opening paragraph, if no fleet works but a paced one would.
+pub fn pacing_advice(plan: Plan) -> Text? {
+  for fleet in 1..=plan.max_trucks {
+    if model.play(Plan { ..plan, is_paced: true }, fleet).works {
+      return "With \"dispatch: paced\", {fleet} trucks would keep the paver moving."
+    }
+  }
+
+  none
+}
+
 // The reason that has to come first, if the hold was dropped though the mix arrives hot enough.
 pub fn dropped_hold(plan: Plan, story: Story) -> Text? {
   wanted = model.wanted_hold(plan)

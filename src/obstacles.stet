@@ -145,6 +145,31 @@ pub fn find(job: Job) -> List<Obstacle> {
   obstacles
 }
 
+// The smallest fleet that would work if the job were paced. That takes no search, since a paced job
+// works unless one of the obstacles is in its way.
+pub fn paced_fleet(job: Job) -> Fleet? {
+  claim never panics
+
+  paced = try job.paced()
+  if find(paced).is_empty() { fewest_trucks(paced) } else { none }
+}
+
+// A planner who paces the job gets just the fleet that was promised, and none if none was.
+pub proof fn pacing_gives_that_fleet(job: Job, extent: search.Extent) {
+  claim if job.paced() is some(paced) and search.search(paced, extent) returns found {
+    if simulate(paced, fewest_trucks(paced)) returns _ and simulate(paced, found.best()) returns _ {
+      paced_fleet(job) == found.smallest
+    }
+  }
+
+  if job.paced() is some(paced) and search.search(paced, extent) returns found {
+    pacing_needs_only_trucks(paced)
+    if simulate(paced, found.best()) returns run {
+      obstacles_decide_the_run(paced, found.best(), run.loads)
+    }
+  }
+}
+
 // A planner who's told that no fleet works is always told why.
 pub proof fn there_is_a_reason(job: Job, extent: search.Extent) {
   claim if search.search(job, extent) returns found

@@ -17,7 +17,7 @@ pub fn verdict(job: Job, found: Search, reasons: [Obstacle], booked: Booking?) -
   finding(job, found, reasons) + extra_trucks(job, booked) + pacing(job)
 }
 
-// The smallest fleet that works, or else why there's none.
+// The smallest fleet that works, or else why there's none, and whether pacing would help.
 fn finding(job: Job, found: Search, reasons: [Obstacle]) -> Text {
   if found.smallest is some(fleet) {
     answer = headline(job, "The smallest fleet that {goal(job)} is {trucks(fleet)}.")
@@ -31,6 +31,10 @@ fn finding(job: Job, found: Search, reasons: [Obstacle]) -> Text {
   for obstacle in reasons { text += paragraph(explain(job, obstacle), bullet: "- ") }
   if found.tallies[found.best() - 1].start is not none {
     text += "The paver is stopped for the least time with {trucks(found.best())}.\n"
+  }
+
+  if obstacles.paced_fleet(job) is some(fleet) {
+    text += paragraph("With \"dispatch: paced\", {trucks(fleet)} would keep the paver moving.")
   }
 
   text

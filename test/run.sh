@@ -45,6 +45,12 @@ sed 's/loading minutes: 4/loading minutes: 9/; s/max trucks: 10/max trucks: 1000
 expect_exit 1 "$PROGRAM" slow.job
 expect_text out 'The plant is too slow'
 
+# With a head start it would work, and that takes no search through thousands of paced fleets.
+{ cat slow.job; echo 'after 1e6 minutes: 112'; } | sed 's/temperature: 130/temperature: 112/' \
+  > head_start.job
+expect_exit 1 "$PROGRAM" head_start.job
+expect_text out 'With "dispatch: paced", 11,116 trucks would keep the paver moving.'
+
 expect_exit 0 "$PROGRAM" "$examples/paced.job"
 expect_text out 'keeps the paver moving with 5 minutes to spare is 6'
 expect_text out '    1      4  06:36     09:44'
