@@ -466,6 +466,28 @@ test "the fleet to book comes after the smallest fleet's waste" with scenarios {
   })
 }
 
+const extra_waste: Str = embed "golden/extra_waste.txt"
+const extra_outlasts_the_table: Str = embed "golden/extra_outlasts_the_table.txt"
+
+test "the booking gives the tons that its fleet rejects" with scenarios {
+  input = overlay_with(10, "135") + "extra trucks: 3\npaving starts: 7:00\n"
+  expect_report(input, extra_waste, "--trucks 8")
+}
+
+test "the booking's tons may only outlast the table, and are given whichever fleet is shown"
+    with scenarios {
+  input = overlay_with_extra(11, 9).replace("after 90 minutes: 112\n", "")
+  expect_report(input, extra_outlasts_the_table, "--trucks 5")
+}
+
+test "a short table is noted if only the fleet to book outlasts it" with scenarios {
+  input = overlay_with_extra(8, 3).replace("after 90 minutes: 112\n", "")
+  with_tool(() => {
+    stdout = run_command("- --trucks 5", input: input).stdout
+    expect stdout.contains("Book 8 trucks") and stdout.contains("Note")
+  })
+}
+
 test "a short table is noted if it cuts the extra trucks, whichever fleet is shown" with scenarios {
   input = Sample { table_minutes: 40 }.text()
   command = each("-", "- --trucks 3")
