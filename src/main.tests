@@ -5,6 +5,7 @@ import ./fraction { Fraction, exact }
 import ./model { SmallFleet }
 import ./model_report { squeezed }
 import ./sample_jobs { Plan, Row, Sample }
+import ./units { Minutes, Tons }
 
 fn with_tool(scene: fn()) {
   scenarios.run(main, autostart: false, files: [("job", Sample { total: 90 }.text())], scene)
@@ -766,6 +767,49 @@ test "busy jobs' extra trucks have the model's figures" with scenarios {
   })
 }
 
+// The fleet to book and its count of extras, if the report books any.
+fn printed_booking(stdout: Str) -> (Int, Int)? {
+  words = (try stdout.cut_text("\nBook ").1).words().list()
+  (try words[0].to_int(), words[3].to_int() else panic("the line counts the extra trucks"))
+}
+
+// Whatever the planner is told to book, its waste is in the opening paragraph, and a table that may
+// be to blame is noted. One truck is shown, since it never queues, and so gives nothing away.
+fn expect_no_hidden_waste(plan: Plan) {
+  stdout = run_command("- --trucks 1", input: plan.text()).stdout
+  (booked, _) = printed_booking(stdout) else return
+  story = model.play(plan, booked)
+  (_, some(booking)) = stdout.cut_text("\n\n").0.cut_text("\nBook ") else panic("it was found")
+  words = booking.words().list()
+  told = words.find("tons").map(at => Tons.read(words[at - 1].replace(",", "")) else -1)
+  expect (told else 0) == story.rejected
+  if model_report.needs_a_longer_table(plan, [story]) { expect stdout.contains("\nNote:") }
+}
+
+test "any realistic job's booking hides no wasted mix" (seed: u64, extra: SmallFleet)
+    with scenarios {
+  with_tool(() => {
+    for plan in draw_plans(seed) {
+      expect_no_hidden_waste(Plan { ..plan, extra_trucks: extra, max_trucks: 24 })
+    }
+  })
+}
+
+test "busy jobs' bookings hide no wasted mix, whether it cools or outlasts the table"
+    with scenarios {
+  with_tool(() => {
+    for plan in busy_jobs_with_extra_trucks().filter(plan => not plan.is_paced) {
+      last_hot = Row {
+        minutes: Minutes.units(plan.cooling[0].degrees.units - plan.laying_temperature.units),
+        degrees: plan.laying_temperature,
+      }
+
+      expect_no_hidden_waste(plan)
+      expect_no_hidden_waste(Plan { ..plan, cooling: [plan.cooling[0], last_hot] })
+    }
+  })
+}
+
 fn minute_of_day(time: Str) -> Int {
   [hour, minute] =
     time[..5].split(':').filter_map(digits => digits.to_int()) else panic("that isn't a time")
@@ -796,9 +840,7 @@ fn arrivals(stdout: Str) -> List<Int> {
 fn expect_cover_for_missing_trucks(plan: Plan) {
   noon = 12 * 60
   stdout = run_command("-", input: Plan { ..plan, paving_starts: noon }.text()).stdout
-  words = (stdout.cut_text("\nBook ").1 else return).words().list()
-  booked = words[0].to_int() else return
-  extra = words[3].to_int() else panic("the line counts the extra trucks")
+  (booked, extra) = printed_booking(stdout) else return
   called = arrivals(stdout)
   expect called.size == booked
 
