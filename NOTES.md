@@ -42,9 +42,9 @@ None.
 - `extra trucks` is read like `max trucks`, so "2.0" is a whole number.
 - "Your limit allows no more." is only said if the limit cuts the extra trucks, and not if they just
   fit. A fleet that "would stop" is only named if it was asked for, and is within the limit.
-- Neither the fleet to book nor one that "would stop" gets a row of its own in the comparison. If
-  `--trucks` shows another fleet, the tons that the fleet to book rejects aren't shown, and don't
-  count toward the note about a short table. Those of a fleet that "would stop" do.
+- Neither the fleet to book nor one that "would stop" gets a row of its own in the comparison. The
+  fleets between the smallest and the one to book may reject mix too. That's only shown, and only
+  counts toward the note about a short table, with `--all` or `--trucks`.
 - Cooling counts from the end of loading.
 - A load that's older than the cooling table is rejected. The report says that the table ran out,
   unless that happened in the queue and the last row is already too cold.

@@ -693,6 +693,7 @@ fn expect_the_models_report(plan: Plan, chosen: Int?) {
     expect printed.contains(". {line} {if plan.is_paced { "Loads are paced" } else { "" }}")
     expect printed.count("Your limit") == line.count("Your limit")
     expect printed.count("would stop") == line.count("would stop")
+    expect printed.count("in the queue") == line.count("in the queue")
   } else {
     expect not printed.contains("extra")
   }

@@ -89,7 +89,20 @@ pub fn booking_lines(plan: Plan, stories: [Story]) -> Text {
 
   fleet = fleet_to_book(plan, stories)
   if fleet == smallest { return "Book no extra trucks.{cut}" }
-  "Book {fleet} trucks. That's {fleet - smallest} extra, and it also keeps the paver moving.{cut}"
+  line =
+    "Book {fleet} trucks. That's {fleet - smallest} extra, and it also keeps the paver moving.{cut}"
+  story = stories[fleet - 1]
+  if story.rejected == 0 { return line }
+  fate = if needs_a_longer_table(plan, [story]) {
+    "outlast the cooling table"
+  } else {
+    "cool too much"
+  }
+
+  squeezed("""
+    {line} With {fleet} trucks, {short(story.rejected.units)} tons {fate} in the queue, and are
+    rejected.
+    """)
 }
 
 // The last line of a paced job's opening paragraph.

@@ -7,7 +7,7 @@ import ./obstacles { Obstacle }
 import ./search { Search }
 import ./simulation { Run }
 import ./tally { Tally }
-import ./units { Ticks }
+import ./units { Ticks, Tons }
 
 const page_width = 80.0
 const shortest_wait_column = 4
@@ -23,8 +23,7 @@ fn finding(job: Job, found: Search, reasons: [Obstacle]) -> Text {
     answer = headline(job, "The smallest fleet that {goal(job)} is {trucks(fleet)}.")
     rejected = found.tallies[fleet - 1].rejected
     if rejected == 0 { return answer }
-    fate = if is_hot_to_the_end(job) { "outlast the cooling table" } else { "cool too much" }
-    return answer + paragraph("But {brief(rejected)} tons {fate} in its queue, and are rejected.")
+    return answer + paragraph("But {waste(job, rejected)} in its queue, and are rejected.")
   }
 
   var text = headline(job, "No fleet within the limit of {trucks(job.max_trucks)} {goal(job)}.")
@@ -40,6 +39,11 @@ fn finding(job: Job, found: Search, reasons: [Obstacle]) -> Text {
   text
 }
 
+fn waste(job: Job, rejected: Tons) -> Text {
+  fate = if is_hot_to_the_end(job) { "outlast the cooling table" } else { "cool too much" }
+  "{brief(rejected)} tons {fate}"
+}
+
 fn goal(job: Job) -> Text {
   if job.cushion == 0 { return "keeps the paver moving" }
   "keeps the paver moving with {minutes(job, job.cushion)} to spare"
@@ -50,9 +54,9 @@ fn headline(job: Job, sentence: Str) -> Text {
   if job.cushion == 0 { "{sentence}\n" } else { paragraph(sentence) }
 }
 
-// What to book, and why that's fewer trucks than were asked for, if it is.
+// What to book, why that's fewer trucks than were asked for, if it is, and what it wastes.
 fn extra_trucks(job: Job, booked: Booking?) -> Text {
-  Booking { fleet, extra, one_too_many, .. } = booked else return ""
+  Booking { fleet, extra, tally, one_too_many } = booked else return ""
   if extra == 0 and one_too_many is none { return paragraph("Your limit allows no extra trucks.") }
   var text: Text = if extra == 0 {
     "Book no extra trucks."
@@ -66,7 +70,10 @@ fn extra_trucks(job: Job, booked: Booking?) -> Text {
     text += " Your limit allows no more."
   }
 
-  paragraph(text)
+  if extra == 0 or tally.rejected == 0 { return paragraph(text) }
+  paragraph(text) + paragraph(
+    "With {trucks(fleet)}, {waste(job, tally.rejected)} in the queue, and are rejected."
+  )
 }
 
 fn pacing(job: Job) -> Text {
@@ -209,12 +216,13 @@ pub fn load_list(job: Job, run: Run) -> Text {
   unicode.format_table(rows, List.filled(rows[0].size, unicode.Align.right))
 }
 
-// Warns if any of these runs, or one whose failure the verdict quotes, rejected a load that was hot
+// Warns if any of these runs, or one that the verdict speaks of, rejected a load that was hot
 // enough for all the table says.
 pub fn table_warning(job: Job, tallies: [Tally], reasons: [Obstacle], booked: Booking?) -> Text? {
   if not is_hot_to_the_end(job) { return none }
   is_outlasted = tallies.any(tally => tally.loads_past_table > 0)
     or reasons.any(obstacle => obstacle is :also_spoils(_, _))
+    or (booked?.tally is some(tally) and tally.loads_past_table > 0)
     or (booked?.one_too_many is some(tally) and tally.loads_past_table > 0)
   if not is_outlasted { return none }
   paragraph("""
