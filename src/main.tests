@@ -593,6 +593,27 @@ test "a third decimal is refused, even if it's 0" with scenarios {
   })
 }
 
+test "a huge number is refused as too large" with scenarios {
+  with_tool(() => {
+    expect run_command("-", input: overlay_with(Int.max_value(), "130")) == CommandResult {
+      exit_code: 2,
+      stderr: "asphalt: line 8: can't read \"9223372036854775807\" as a number: it's too large\n",
+    }
+
+    expect run_command("-", input: overlay.replace("390", "1e30")) == CommandResult {
+      exit_code: 2,
+      stderr: "asphalt: line 2: can't read \"1e30\" as a number: it's too large\n",
+    }
+  })
+}
+
+test "a huge number that's also badly written is told how to write it" with scenarios {
+  total = each("1.200e30", "1e30 tons", "1,000,000,000,000,000,000,000", "1e-30", "1e-9999", "inf")
+  with_tool(() => {
+    expect run_command("-", input: overlay.replace("390", total)) == unreadable(2, total)
+  })
+}
+
 test "two decimals are read, and a comment may have more" with scenarios {
   input = overlay_with(4, "137.5").replace("390", "390.00  # not 390.000")
   expect_no_fleet(input, only_too_few)
