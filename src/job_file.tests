@@ -90,6 +90,58 @@ test "a job that would overflow is refused" {
   expect mistake_after("tons: 20", "tons: 1e16") == too_large
 }
 
+// Each number of a job is `#` in one of these. None is at fault for anything but its size.
+const places: List<(Text, Text)> = [
+  ("total tons: 610.5", "total tons: #"),
+  ("truck tons: 20", "truck tons: #"),
+  ("paver tons per hour: 180", "paver tons per hour: #"),
+  ("loading minutes: 4", "loading minutes: #"),
+  ("haul minutes: 25.25", "haul minutes: #"),
+  ("return minutes: 20", "return minutes: #"),
+  ("max trucks: 12", "max trucks: #"),
+  ("laying temperature: 120", "laying temperature: #"),
+  ("after 0 minutes: 150", "after 0 minutes: #"),
+  ("after 90 minutes: 110", "after # minutes: 110"),
+  ("after 90 minutes: 110", "after 90 minutes: -#"),
+  ("cushion minutes: 5", "cushion minutes: #"),
+  ("extra trucks: 2", "extra trucks: #"),
+]
+
+fn expect_read_or_too_large(number: Str) {
+  text = with_lines("dispatch: paced\ncushion minutes: 5\nextra trucks: 2")
+  for (line, pattern) in places {
+    index = text.lines().find(line) else panic("the job has that line")
+    message = mistake_after(sample, text.replace(line, pattern.replace("#", number)))
+    if message == "no mistake" { continue }
+    expect message.starts_with("{index + 1}: ") and message.contains("too large")
+  }
+}
+
+type Zeros = Int where 3 <= it <= 40
+
+test "any whole number in any place is read, or is too large and has its line named" (
+  leading: u32,
+  zeros: Zeros,
+) {
+  start = Int(leading) + 1
+  written = "{start}{"0".repeat(zeros)}"
+  for number in [written, "{written}.", "{written}.00", "{start}e{zeros}", "{start}.25E+{zeros}"] {
+    expect_read_or_too_large(number)
+  }
+}
+
+test "so is each power of ten, and each number at the edge of what can be read" {
+  for zeros in 3..=40 { expect_read_or_too_large("1e{zeros}") }
+  for number in ["1e308", "1e309", "1e999", "1e1000", "1e{"9".repeat(30)}", "9".repeat(5000)] {
+    expect_read_or_too_large(number)
+  }
+
+  expect_read_or_too_large(each("92233720368547758", "92233720368547759"))
+  expect mistake_after("120", each("92233720368547758.07", "-92233720368547758.08")) == "no mistake"
+  expect mistake_after("120", each("92233720368547758.08", "-92233720368547758.09"))
+    .ends_with("too large")
+}
+
 test "everything that's missing is listed" {
   expect mistake_after("haul minutes: 25.25\nreturn minutes: 20", "")
     == "the file doesn't give: haul minutes, return minutes"
