@@ -50,6 +50,8 @@ None.
   unless that happened in the queue and the last row is already too cold.
 - Decimals are counted as they're written, whatever exponent follows. So "1.200e3" is refused, while
   "1.2e3" and "1200e-3" are read.
+- A number that's too far from 0 to read is "too large", even if it's also negative or not whole
+  where it mustn't be. One with a comma, a unit or a third decimal is told about those first.
 - Ties go the planner's way: a load at exactly the laying temperature is laid, and a truck that
   arrives just as the paver is free causes no stop. Any later is a stop, however brief.
 - Only the temperature at a load's turn counts, and not how it cools while it's being laid.
@@ -80,6 +82,7 @@ None.
 - The timeline is scaled to at most three bands of 60 columns. A short stage may not show in it,
   but a stop or a rejection always marks its column.
 - A job has no size limit, except that one whose times or tons could overflow 64 bits is refused.
-  Those times include a paced job's hold, even one that would be dropped.
+  Those times include a paced job's hold, even one that would be dropped. The line that's named is
+  that of the largest number that they're made from.
   Time and memory grow with the number of loads, rejected ones too: 20 million take about 3 GB.
 - No option changes the answer, the reasons or the exit code.

@@ -42,6 +42,17 @@ type Entries {
 const digits = ascii_set("0123456789")
 const too_large = "the job's numbers are too large to simulate exactly"
 
+// The settings that a run's times and tons are made from.
+const counted: List<Setting> = [
+  :total,
+  :capacity,
+  :paver_rate,
+  :loading_time,
+  :haul_time,
+  :return_time,
+  :cushion,
+]
+
 pub fn parse(text: Str) -> Job {
   claim never panics
   claim terminates
@@ -118,14 +129,28 @@ fn entry(line: Int, text: Str) -> Entry {
   // `Number.read` alone would take "1.200" for 1.2, where a planner may mean twelve hundred.
   written = text.trim()
   after_point = written.cut('.').1 else ""
-  if after_point.skip(0, digits) <= 2 and Number.read(written) is some(value) {
-    return Entry { line, value }
+  has_few_decimals = after_point.skip(0, digits) <= 2
+  if has_few_decimals and Number.read(written) is some(value) { return Entry { line, value } }
+
+  advice = if has_few_decimals and is_huge(written) {
+    "it's too large"
+  } else {
+    "use at most two decimals, and no commas or units"
   }
 
-  fail mistake(
-    line,
-    "can't read \"{written}\" as a number: use at most two decimals, and no commas or units",
-  )
+  fail mistake(line, "can't read \"{written}\" as a number: {advice}")
+}
+
+// Whether this is a number, but one that's beyond a Number's range on either side of 0.
+fn is_huge(written: Str) -> Bool {
+  value = written.parse_float() catch e { return e is :too_large }
+  value.abs() >= F64(Int.max_value()) / 100
+}
+
+// These numbers overflow together, and the largest is the likeliest to be wrong.
+fn overflow(entries: [Entry]) -> Mistake {
+  largest = entries.max_by(entry => entry.value) else panic("an overflow has its numbers")
+  mistake(largest.line, too_large)
 }
 
 fn Entries.job(self) -> Job {
@@ -135,18 +160,19 @@ fn Entries.job(self) -> Job {
     fail Mistake { line: none, message: "the file doesn't give: {labels}" }
   }
 
+  rate = @given(:paver_rate)
   paver_rate = TonsPerHour.units(@positive_hundredths(:paver_rate))
   total = Tons.units(@positive_hundredths(:total))
   capacity = Tons.units(@positive_hundredths(:capacity))
-  loading_time = @given(:loading_time).ticks(paver_rate)
-  haul_time = @given(:haul_time).ticks(paver_rate)
-  return_time = @given(:return_time).ticks(paver_rate)
+  loading_time = @given(:loading_time).ticks(rate)
+  haul_time = @given(:haul_time).ticks(rate)
+  return_time = @given(:return_time).ticks(rate)
   max_trucks = @given(:max_trucks).fleet()
-  cooling = @cooling_table(paver_rate)
-  cushion = @cushion(paver_rate)
+  cooling = @cooling_table(rate)
+  cushion = @cushion(rate)
   extra_trucks = @extra_trucks()
   if not is_countable(total, capacity, loading_time, haul_time, return_time, @dispatch, cushion) {
-    fail Mistake { line: none, message: too_large }
+    fail overflow(counted.filter_map(setting => @numbers.get(setting)))
   }
 
   Job {
@@ -179,13 +205,13 @@ fn Entries.positive_hundredths(self, setting: Setting) -> Int {
   value.units
 }
 
-fn Entries.cushion(self, paver_rate: TonsPerHour) -> Ticks {
+fn Entries.cushion(self, rate: Entry) -> Ticks {
   given = @numbers.get(:cushion) else return 0
   if @dispatch is :prompt {
     fail mistake(given.line, "\"{Setting.cushion.label}\" needs \"dispatch: paced\"")
   }
 
-  given.ticks(paver_rate)
+  given.ticks(rate)
 }
 
 fn Entries.extra_trucks(self) -> ExtraTrucks {
@@ -197,7 +223,7 @@ fn Entries.extra_trucks(self) -> ExtraTrucks {
   value.to_int(:down)
 }
 
-fn Entries.cooling_table(self, paver_rate: TonsPerHour) -> Cooling {
+fn Entries.cooling_table(self, rate: Entry) -> Cooling {
   if @cooling.is_empty() {
     fail Mistake {
       line: none,
@@ -208,7 +234,7 @@ fn Entries.cooling_table(self, paver_rate: TonsPerHour) -> Cooling {
   var readings = List<Reading>()
   for row in @cooling {
     line = row.minutes.line
-    reading = Reading { age: row.minutes.ticks(paver_rate), temperature: row.temperature.degrees() }
+    reading = Reading { age: row.minutes.ticks(rate), temperature: row.temperature.degrees() }
     if readings.last() is some(previous) {
       if reading.age <= previous.age {
         fail mistake(line, "each row of the cooling table has to be later than the one before")
@@ -227,9 +253,10 @@ fn Entries.cooling_table(self, paver_rate: TonsPerHour) -> Cooling {
   Cooling { readings }
 }
 
-fn Entry.ticks(self, paver_rate: TonsPerHour) -> Ticks {
+fn Entry.ticks(self, rate: Entry) -> Ticks {
   if @value < 0 { fail mistake(@line, "minutes can't be negative") }
-  to_ticks(Minutes.units(@value.units), paver_rate) else fail mistake(@line, too_large)
+  to_ticks(Minutes.units(@value.units), TonsPerHour.units(rate.value.units))
+    else fail overflow([self, rate])
 }
 
 fn Entry.degrees(self) -> Degrees { Degrees.units(@value.units) }

@@ -85,9 +85,16 @@ test "a number that's out of range is named" {
 
 test "a job that would overflow is refused" {
   expect mistake_after("25.25", "1e16") == "5: {too_large}"
-  expect mistake_after("25.25", "1e12") == too_large
-  expect mistake_after("610.5", "1e16") == too_large
-  expect mistake_after("tons: 20", "tons: 1e16") == too_large
+  expect mistake_after("25.25", "1e12") == "5: {too_large}"
+  expect mistake_after("610.5", "1e16") == "1: {too_large}"
+  expect mistake_after("tons: 20", "tons: 1e16") == "2: {too_large}"
+  expect mistake_after("180", "9e16") == "3: {too_large}"
+
+  // A huge limit is no part of the overflow, so it isn't blamed.
+  expect mistake_after(
+    sample,
+    sample.replace("trucks: 12", "trucks: 9e16").replace("25.25", "1e12"),
+  ) == "5: {too_large}"
 }
 
 // Each number of a job is `#` in one of these. None is at fault for anything but its size.
@@ -194,8 +201,8 @@ test "any cushion is refused unless the job is paced" {
 test "a hold that would make a run overflow is refused" {
   slow = sample.replace("loading minutes: 4", "loading minutes: 1e11")
   expect mistake_after(sample, slow) == "no mistake"
-  expect mistake_after(sample, "{slow}\ndispatch: paced") == too_large
-  expect mistake_in("dispatch: paced\ncushion minutes: 5124095575000") == too_large
+  expect mistake_after(sample, "{slow}\ndispatch: paced") == "4: {too_large}"
+  expect mistake_in("dispatch: paced\ncushion minutes: 5124095575000") == "12: {too_large}"
 }
 
 test "paving may start at any minute of the day, with or without a 0 in front" {
