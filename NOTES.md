@@ -27,7 +27,7 @@ None.
 13. I'm never told to book more trucks than my limit.
 14. Extra trucks never change the smallest fleet, the reasons or the exit code.
 15. If no more trucks are missing than the extras booked, the sheet has the rest at the plant in
-    time.
+    time. That's the sheet for the booking, and not one from `--trucks`.
 16. If I'm told that a paced fleet would work, pacing the job gives just that fleet.
 
 ## Other rules that a user would notice

@@ -156,6 +156,12 @@ pub fn Job.held_round_trip(self) -> Ticks { @round_trip() + @hold() }
 
 // The same job with a paced plant. It's none if that job would be refused, for too long a hold.
 pub fn Job.paced(self) -> Job? {
+  claim (result is not none)
+    == is_countable(@total, @capacity, @loading_time, @haul_time, @return_time, :paced, @cushion)
+  claim if result is some(other) {
+    other.dispatch is :paced and Job { ..other, dispatch: @dispatch } == self
+  }
+
   if not is_countable(
     @total, @capacity, @loading_time, @haul_time, @return_time, :paced, @cushion,
   ) {
