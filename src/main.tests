@@ -4,7 +4,7 @@ import ./drawn_jobs { draw_plans, realistic_jobs }
 import ./fraction { Fraction, exact }
 import ./model { SmallFleet }
 import ./model_report { squeezed }
-import ./sample_jobs { Plan, Row, Sample }
+import ./sample_jobs { Plan, Row, Sample, overlay, paced_overlay }
 import ./units { Minutes, Tons }
 
 fn with_tool(scene: fn()) {
@@ -21,18 +21,9 @@ fn verdict_of(sample: Sample) -> Text {
   squeezed(verdict)
 }
 
-const overlay: Str = embed "../examples/overlay.job"
-
-// The example job, with a lower limit and another laying temperature.
-fn overlay_with(max_trucks: Int, laying_temperature: Str) -> Text {
-  overlay
-    .replace("max trucks: 10", "max trucks: {max_trucks}")
-    .replace("laying temperature: 130", "laying temperature: {laying_temperature}")
-}
-
-fn expect_no_fleet(input: Str, stdout: Str, options: Str = "") {
+fn expect_report(input: Str, stdout: Str, options: Str = "", exit_code: Int = 0) {
   with_tool(() => {
-    expect run_command("- {options}", input: input) == CommandResult { exit_code: 1, stdout }
+    expect run_command("- {options}", input: input) == CommandResult { exit_code, stdout }
   })
 }
 
@@ -165,20 +156,27 @@ const only_too_few: Str = embed "golden/only_too_few.txt"
 const too_few_and_slow_plant: Str = embed "golden/too_few_and_slow_plant.txt"
 
 test "if the trucks that are asked for won't do either, the report says so" with scenarios {
-  expect_no_fleet(overlay_with(4, "145"), also_spoils)
+  expect_report(overlay(["max trucks: 4", "laying temperature: 145"]), also_spoils, exit_code: 1)
 }
 
 test "showing a fleet that works doesn't change the reasons" with scenarios {
-  expect_no_fleet(overlay_with(3, "140"), also_spoils_with_7_shown, "--trucks 7")
+  expect_report(
+    overlay(["max trucks: 3", "laying temperature: 140"]),
+    also_spoils_with_7_shown,
+    "--trucks 7",
+    exit_code: 1,
+  )
 }
 
 test "a short table is noted even if only the fleet that's asked for outlasts it" with scenarios {
-  (settings, _) = overlay_with(4, "130").cut_text("after 20")
-  expect_no_fleet("{settings}after 28 minutes: 143\n", also_outlasts_the_table)
+  input = overlay(["max trucks: 4", "after 28 minutes: 143"], without: [
+    "after 20 minutes", "after 40 minutes", "after 90 minutes",
+  ])
+  expect_report(input, also_outlasts_the_table, exit_code: 1)
 }
 
 test "nothing is added if the trucks that are asked for will do" with scenarios {
-  expect_no_fleet(overlay_with(4, "137.5"), only_too_few)
+  expect_report(overlay(["max trucks: 4", "laying temperature: 137.5"]), only_too_few, exit_code: 1)
 }
 
 test "a table that's just long enough for the fleet that's asked for isn't noted" with scenarios {
@@ -191,8 +189,8 @@ test "a table that's just long enough for the fleet that's asked for isn't noted
 }
 
 test "nothing is added if the plant is too slow as well" with scenarios {
-  input = overlay_with(2, "145").replace("loading minutes: 4", "loading minutes: 30")
-  expect_no_fleet(input, too_few_and_slow_plant)
+  input = overlay(["max trucks: 2", "laying temperature: 145", "loading minutes: 30"])
+  expect_report(input, too_few_and_slow_plant, exit_code: 1)
 }
 
 test "every reason is printed, with its decimals" with scenarios {
@@ -253,16 +251,14 @@ test "a table that ends on the road is named, even if its last row is too cold" 
 const call_out_sheet: Str = embed "golden/call_out_sheet.txt"
 
 test "the call-out sheet is for the fleet that's shown" with scenarios {
-  with_tool(() => {
-    expect run_command("- --trucks 9", input: overlay + "dispatch: prompt\npaving starts: 00:10\n")
-      == CommandResult { stdout: call_out_sheet }
-  })
+  expect_report(overlay(["dispatch: prompt", "paving starts: 00:10"]), call_out_sheet, "--trucks 9")
 }
 
 test "a paver that never starts has no call-out sheet" with scenarios {
-  cold = overlay_with(10, "150")
+  cold = "laying temperature: 150"
   with_tool(() => {
-    expect run_command("-", input: cold + "paving starts: 7:00\n") == run_command("-", input: cold)
+    expect run_command("-", input: overlay([cold, "paving starts: 7:00"]))
+      == run_command("-", input: overlay([cold]))
   })
 }
 
@@ -270,27 +266,33 @@ const paced: Str = embed "golden/paced.txt"
 
 test "pacing saves mix that can't queue, and --all ends when more trucks change nothing"
     with scenarios {
-  input = overlay_with(10, "145") + "dispatch: paced\npaving starts: 7:00\n"
-  with_tool(() => {
-    expect run_command("- --all", input: input) == CommandResult { stdout: paced }
-  })
+  input = overlay(["laying temperature: 145", "dispatch: paced", "paving starts: 7:00"])
+  expect_report(input, paced, "--all")
 }
 
 const pacing_would_work: Str = embed "golden/pacing_would_work.txt"
 
 test "if no fleet works but a paced one would, the report says so" with scenarios {
-  expect_no_fleet(overlay_with(10, "145") + each("", "dispatch: prompt\n"), pacing_would_work)
+  input = each(
+    overlay(["laying temperature: 145"]),
+    overlay(["laying temperature: 145", "dispatch: prompt"]),
+  )
+  expect_report(input, pacing_would_work, exit_code: 1)
 }
 
 test "pacing isn't suggested if the paced job would be too large to accept" with scenarios {
   // Two trucks would do, but the head start doesn't fit beside two round trips.
-  input = Sample { total: 40, loading: 3 * 10.pow(12) }.text()
-    .replace("after 100.00 minutes: 50.00", "after 4e12 minutes: 150")
+  plan = Plan {
+    ..Sample { total: 40, loading: 3_000_000_000_000 }.plan(),
+    cooling: [Row { minutes: 0, degrees: 150 }, Row { minutes: 4_000_000_000_000, degrees: 150 }],
+  }
+
   with_tool(() => {
-    expect run_command("-", input: input + "\ndispatch: paced").stderr.contains("too large")
-    ran = run_command("-", input: input)
+    expect run_command("-", input: Plan { ..plan, is_paced: true }.text()).stderr
+      .contains("too large")
+    ran = run_command("-", input: plan.text())
     expect ran.exit_code == 1 and not ran.stdout.contains("paced")
-    expect run_command("-", input: input.replace("minutes: 3", "minutes: 2")).stdout
+    expect run_command("-", input: Plan { ..plan, loading: 2_000_000_000_000 }.text()).stdout
       .contains("With \"dispatch: paced\", 2 trucks would")
   })
 }
@@ -298,10 +300,8 @@ test "pacing isn't suggested if the paced job would be too large to accept" with
 const head_start: Str = embed "golden/head_start.txt"
 
 test "a head start lets a slow plant keep the paver moving" with scenarios {
-  input = overlay.replace("loading minutes: 4", "loading minutes: 8.1") + "dispatch: paced\n"
-  with_tool(() => {
-    expect run_command("-", input: input) == CommandResult { stdout: head_start }
-  })
+  input = overlay(["loading minutes: 8.1", "dispatch: paced"])
+  expect_report(input, head_start)
 }
 
 test "a slow plant is only blamed if there's no hold, and the round trip counts one"
@@ -338,32 +338,34 @@ const short_of_the_cushion: Str = embed "golden/short_of_the_cushion.txt"
 const cannot_wait: Str = embed "golden/cannot_wait.txt"
 
 test "a fleet works only if every load has the cushion to spare" with scenarios {
-  input = overlay.replace("390", "250").replace("hour: 150", "hour: 180")
-    + "dispatch: paced\ncushion minutes: 5\npaving starts: 23:00\n"
-  with_tool(() => {
-    expect run_command("- --loads", input: input) == CommandResult { stdout: cushion }
-  })
+  input = overlay([
+    "total tons: 250",
+    "paver tons per hour: 180",
+    "dispatch: paced",
+    "cushion minutes: 5",
+    "paving starts: 23:00",
+  ])
+  expect_report(input, cushion, "--loads")
 }
 
 test "a fleet that only misses the cushion keeps moving, but doesn't work" with scenarios {
-  input = overlay_with(5, "130") + "dispatch: Paced\ncushion minutes: 5\n"
-  expect_no_fleet(input, short_of_the_cushion)
+  input = overlay(["max trucks: 5", "dispatch: Paced", "cushion minutes: 5"])
+  expect_report(input, short_of_the_cushion, exit_code: 1)
 }
 
 test "a hold that would spoil the first load is dropped, cushion and all" with scenarios {
-  input = overlay_with(4, "130").replace("loading minutes: 4", "loading minutes: 10")
-    + "dispatch: paced\ncushion minutes: 2\n"
-  expect_no_fleet(input, cannot_wait)
+  input = overlay(["max trucks: 4", "loading minutes: 10", "dispatch: paced", "cushion minutes: 2"])
+  expect_report(input, cannot_wait, exit_code: 1)
 }
 
 test "a cushion with no pacing, or a time that isn't on the clock, is refused" with scenarios {
   with_tool(() => {
-    expect run_command("-", input: overlay + "cushion minutes: 5\n") == CommandResult {
+    expect run_command("-", input: overlay(["cushion minutes: 5"])) == CommandResult {
       exit_code: 2,
       stderr: "asphalt: line 15: \"cushion minutes\" needs \"dispatch: paced\"\n",
     }
 
-    expect run_command("-", input: overlay + "dispatch: paced\npaving starts: 24:00\n")
+    expect run_command("-", input: overlay(["dispatch: paced", "paving starts: 24:00"]))
       == CommandResult {
         exit_code: 2,
         stderr: "asphalt: line 16: can't read \"24:00\" as a time: use H:MM or HH:MM, from 0:00 to 23:59\n",
@@ -378,61 +380,58 @@ const extra_none_fits: Str = embed "golden/extra_none_fits.txt"
 const extra_with_5_shown: Str = embed "golden/extra_with_5_shown.txt"
 const no_extra: Str = embed "golden/no_extra.txt"
 
-fn expect_report(input: Str, stdout: Str, options: Str = "") {
-  with_tool(() => {
-    expect run_command("- {options}", input: input) == CommandResult { stdout }
-  })
-}
-
-// The example job, with another limit and some extra trucks.
-fn overlay_with_extra(max_trucks: Int, extra: Int) -> Text {
-  overlay_with(max_trucks, "130") + "extra trucks: {extra}\n"
-}
-
 test "the tons, the sheet and the timeline are those of the fleet to book" with scenarios {
-  expect_report(overlay_with_extra(10, 2) + "paving starts: 07:00\n", extra_trucks)
+  expect_report(overlay(["extra trucks: 2", "paving starts: 07:00"]), extra_trucks)
 }
 
 test "the fleet to book comes before the pacing, and names no cushion" with scenarios {
-  input = overlay + "dispatch: paced\ncushion minutes: 5\npaving starts: 07:00\nextra trucks: 1\n"
+  input =
+    overlay(["dispatch: paced", "cushion minutes: 5", "paving starts: 07:00", "extra trucks: 1"])
   expect_report(input, extra_paced)
 }
 
 test "the limit cuts the extra trucks" with scenarios {
-  expect_report(overlay_with_extra(6, 3), extra_cut)
+  expect_report(overlay(["max trucks: 6", "extra trucks: 3"]), extra_cut)
 }
 
 test "the limit may leave no room for an extra truck" with scenarios {
-  expect_report(overlay_with_extra(5, 1) + "dispatch: paced\n", extra_none_fits)
+  expect_report(overlay(["max trucks: 5", "extra trucks: 1", "dispatch: paced"]), extra_none_fits)
 }
 
 test "the limit isn't mentioned if the extra trucks just fit" with scenarios {
-  expect_report(overlay_with_extra(7, 2) + "paving starts: 07:00\n", extra_trucks)
+  expect_report(overlay(["max trucks: 7", "extra trucks: 2", "paving starts: 07:00"]), extra_trucks)
 }
 
 test "--trucks still chooses the fleet that's shown" with scenarios {
-  expect_report(overlay_with_extra(10, 1), extra_with_5_shown, "--trucks 5")
+  expect_report(overlay(["extra trucks: 1"]), extra_with_5_shown, "--trucks 5")
 }
 
 test "extra trucks change nothing if no fleet works" with scenarios {
-  expect_no_fleet(overlay_with_extra(4, 2), only_too_few)
+  expect_report(overlay(["max trucks: 4", "extra trucks: 2"]), only_too_few, exit_code: 1)
 }
 
 test "0 extra trucks change nothing" with scenarios {
-  expect_report(each(overlay, overlay_with_extra(10, 0), overlay_with_extra(5, 0)), no_extra)
+  expect_report(
+    each(overlay(), overlay(["extra trucks: 0"]), overlay(["max trucks: 5", "extra trucks: 0"])),
+    no_extra,
+  )
 }
 
 test "the extra trucks stop short of the first fleet that doesn't work" with scenarios {
   // 9 to 12 trucks stop the paver, though 13 don't.
-  input = each(overlay_with_extra(10, 4), overlay_with_extra(13, 8), overlay_with_extra(9, 7))
+  input = each(
+    overlay(["extra trucks: 4"]),
+    overlay(["max trucks: 13", "extra trucks: 8"]),
+    overlay(["max trucks: 9", "extra trucks: 7"]),
+  )
   booking = """
     5 trucks.
     Book 8 trucks. That's 3 extra, and it also keeps the paver moving. With 9
     trucks, the paver would stop.
     """
   with_tool(() => {
-    eight = run_command("- --trucks 8", input: overlay).stdout
-    five = run_command("-", input: overlay).stdout
+    eight = run_command("- --trucks 8", input: overlay()).stdout
+    five = run_command("-", input: overlay()).stdout
     expect run_command("-", input: input)
       == CommandResult { stdout: eight.replace("5 trucks.", booking) }
     expect run_command("- --trucks 5", input: input)
@@ -443,9 +442,9 @@ test "the extra trucks stop short of the first fleet that doesn't work" with sce
 test "a fleet that would stop isn't named unless it was asked for, and is within the limit"
     with scenarios {
   with_tool(() => {
-    expect run_command("-", input: overlay_with_extra(10, 3)).stdout
+    expect run_command("-", input: overlay(["extra trucks: 3"])).stdout
       .contains("That's 3 extra, and it also keeps the paver moving.\n\n")
-    expect run_command("-", input: overlay_with_extra(8, 4)).stdout.contains(
+    expect run_command("-", input: overlay(["max trucks: 8", "extra trucks: 4"])).stdout.contains(
       "That's 3 extra, and it also keeps the paver moving. Your limit\nallows no more.\n\n"
     )
   })
@@ -454,15 +453,23 @@ test "a fleet that would stop isn't named unless it was asked for, and is within
 const first_extra_stops: Str = embed "golden/first_extra_stops.txt"
 
 test "no extra truck is booked if the first would stop the paver" with scenarios {
-  input = overlay_with(10, "138") + "extra trucks: 2\npaving starts: 7:00\n"
+  input = overlay(["laying temperature: 138", "extra trucks: 2", "paving starts: 7:00"])
   expect_report(input, first_extra_stops)
 }
 
 test "the fleet to book comes after the smallest fleet's waste" with scenarios {
   // 10 trucks work, but 6 to 9 don't.
-  input = Sample { total: 200, loading: 3, haul: 15, hot_minutes: 35, max_trucks: 11 }.text()
+  input = Sample {
+    total: 200,
+    loading: 3,
+    haul: 15,
+    hot_minutes: 35,
+    max_trucks: 11,
+    extra_trucks: 5,
+  }.text()
+
   with_tool(() => {
-    expect run_command("-", input: input + "\nextra trucks: 5").stdout
+    expect run_command("-", input: input).stdout
       .contains("are rejected.\nBook no extra trucks. With 6 trucks, the paver would stop.\n\n")
   })
 }
@@ -471,18 +478,18 @@ const extra_waste: Str = embed "golden/extra_waste.txt"
 const extra_outlasts_the_table: Str = embed "golden/extra_outlasts_the_table.txt"
 
 test "the booking gives the tons that its fleet rejects" with scenarios {
-  input = overlay_with(10, "135") + "extra trucks: 3\npaving starts: 7:00\n"
+  input = overlay(["laying temperature: 135", "extra trucks: 3", "paving starts: 7:00"])
   expect_report(input, extra_waste, "--trucks 8")
 }
 
 test "the booking's tons may only outlast the table, and are given whichever fleet is shown"
     with scenarios {
-  input = overlay_with_extra(11, 9).replace("after 90 minutes: 112\n", "")
+  input = overlay(["max trucks: 11", "extra trucks: 9"], without: ["after 90 minutes"])
   expect_report(input, extra_outlasts_the_table, "--trucks 5")
 }
 
 test "a short table is noted if only the fleet to book outlasts it" with scenarios {
-  input = overlay_with_extra(8, 3).replace("after 90 minutes: 112\n", "")
+  input = overlay(["max trucks: 8", "extra trucks: 3"], without: ["after 90 minutes"])
   with_tool(() => {
     stdout = run_command("- --trucks 5", input: input).stdout
     expect stdout.contains("Book 8 trucks") and stdout.contains("Note")
@@ -490,17 +497,22 @@ test "a short table is noted if only the fleet to book outlasts it" with scenari
 }
 
 test "a short table is noted if it cuts the extra trucks, whichever fleet is shown" with scenarios {
-  input = Sample { table_minutes: 40 }.text()
-  command = each("-", "- --trucks 3")
+  sample = Sample { table_minutes: 40 }
+  options = each("", "--trucks 3")
   with_tool(() => {
-    expect not run_command(command, input: input + "\nextra trucks: 1").stdout.contains("Note")
-    expect run_command(command, input: input + "\nextra trucks: 2").stdout.contains("Note")
+    expect not run_sample(Sample { ..sample, extra_trucks: 1 }, options).stdout.contains("Note")
+    expect run_sample(Sample { ..sample, extra_trucks: 2 }, options).stdout.contains("Note")
   })
 }
 
 test "a huge fleet to book is written with commas, and wrapped" with scenarios {
   // The mix stays hot enough in any queue.
-  input = overlay_with(9 * 10.pow(16), "112") + "after 200 minutes: 112\nextra trucks: 9e16\n"
+  input = overlay([
+    "max trucks: 9e16",
+    "laying temperature: 112",
+    "after 200 minutes: 112",
+    "extra trucks: 9e16",
+  ])
   with_tool(() => {
     ran = run_command("-", input: input)
     expect ran.stdout.starts_with("""
@@ -512,34 +524,36 @@ test "a huge fleet to book is written with commas, and wrapped" with scenarios {
   })
 }
 
-const paced_overlay: Str = embed "../examples/paced.job"
 const stand_by_prompt: Str = embed "golden/stand_by_prompt.txt"
 const stand_by_paced: Str = embed "golden/stand_by_paced.txt"
 const stand_by_with_no_load: Str = embed "golden/stand_by_with_no_load.txt"
 
 test "the extra trucks are called out with the first truck" with scenarios {
-  expect_report(paced_overlay + "extra trucks: 2\n", stand_by_paced)
+  expect_report(paced_overlay(["extra trucks: 2"]), stand_by_paced)
 }
 
 test "only the extra trucks that are booked stand by" with scenarios {
-  expect_report(overlay_with_extra(13, 8) + "paving starts: 7:00\n", stand_by_prompt)
+  expect_report(
+    overlay(["max trucks: 13", "extra trucks: 8", "paving starts: 7:00"]),
+    stand_by_prompt,
+  )
 }
 
 test "an extra truck with no load stands by too, but gets no row" with scenarios {
-  expect_report(paced_overlay.replace("390", "60") + "extra trucks: 2\n", stand_by_with_no_load)
+  expect_report(paced_overlay(["total tons: 60", "extra trucks: 2"]), stand_by_with_no_load)
 }
 
 test "no truck stands by with --trucks, even for the fleet to book" with scenarios {
   with_tool(() => {
-    stdout = run_command("- --trucks 8", input: paced_overlay + "extra trucks: 2\n").stdout
+    stdout = run_command("- --trucks 8", input: paced_overlay(["extra trucks: 2"])).stdout
     expect stdout.contains("  07:24     09:12\n    8      2  07:32     09:20\n\nTimeline")
   })
 }
 
 test "the line about standing by is written with commas and days, and wrapped" with scenarios {
-  input = paced_overlay.replace("trucks: 10", "trucks: 5000").replace("07:00", "0:10")
+  input = paced_overlay(["max trucks: 5000", "paving starts: 0:10", "extra trucks: 1000"])
   with_tool(() => {
-    expect run_command("-", input: input + "extra trucks: 1000\n").stdout.contains(
+    expect run_command("-", input: input).stdout.contains(
       "\nTrucks 7 to 1,006 stand by from 23:46 (day -1), to take any missing truck's\nturn.\n\n"
     )
   })
@@ -547,7 +561,7 @@ test "the line about standing by is written with commas and days, and wrapped" w
 
 test "part of an extra truck is refused" with scenarios {
   with_tool(() => {
-    expect run_command("-", input: overlay + "extra trucks: 1.5\n") == CommandResult {
+    expect run_command("-", input: overlay(["extra trucks: 1.5"])) == CommandResult {
       exit_code: 2,
       stderr: "asphalt: line 15: the number of extra trucks has to be a whole number, and 0 or more\n",
     }
@@ -585,22 +599,24 @@ fn unreadable(line: Int, number: Str) -> CommandResult {
 test "a third decimal is refused, even if it's 0" with scenarios {
   with_tool(() => {
     for total in ["1.205", "1,200", "1.200", "390.000"] {
-      expect run_command("-", input: overlay.replace("390", total)) == unreadable(2, total)
+      expect run_command("-", input: overlay(["total tons: {total}"])) == unreadable(2, total)
     }
 
-    input = overlay.replace("after 20", "after 20.000")
+    input = overlay(["after 20.000 minutes: 143"], without: [
+      "after 20 minutes", "after 40 minutes", "after 90 minutes",
+    ])
     expect run_command("-", input: input) == unreadable(12, "20.000")
   })
 }
 
 test "a huge number is refused as too large" with scenarios {
   with_tool(() => {
-    expect run_command("-", input: overlay_with(Int.max_value(), "130")) == CommandResult {
+    expect run_command("-", input: overlay(["max trucks: {Int.max_value()}"])) == CommandResult {
       exit_code: 2,
       stderr: "asphalt: line 8: can't read \"9223372036854775807\" as a number: it's too large\n",
     }
 
-    expect run_command("-", input: overlay.replace("390", "1e30")) == CommandResult {
+    expect run_command("-", input: overlay(["total tons: 1e30"])) == CommandResult {
       exit_code: 2,
       stderr: "asphalt: line 2: can't read \"1e30\" as a number: it's too large\n",
     }
@@ -610,13 +626,14 @@ test "a huge number is refused as too large" with scenarios {
 test "a huge number that's also badly written is told how to write it" with scenarios {
   total = each("1.200e30", "1e30 tons", "1,000,000,000,000,000,000,000", "1e-30", "1e-9999", "inf")
   with_tool(() => {
-    expect run_command("-", input: overlay.replace("390", total)) == unreadable(2, total)
+    expect run_command("-", input: overlay(["total tons: {total}"])) == unreadable(2, total)
   })
 }
 
 test "two decimals are read, and a comment may have more" with scenarios {
-  input = overlay_with(4, "137.5").replace("390", "390.00  # not 390.000")
-  expect_no_fleet(input, only_too_few)
+  input =
+    overlay(["max trucks: 4", "laying temperature: 137.5", "total tons: 390.00  # not 390.000"])
+  expect_report(input, only_too_few, exit_code: 1)
 }
 
 test "a comment needn't be UTF-8" with scenarios {

@@ -67,6 +67,7 @@ pub data Sample {
   table_minutes: Int = 100,
   is_paced: Bool = false,
   cushion: Int = 0,
+  extra_trucks: Int = 0,
 }
 
 pub fn Sample.plan(self) -> Plan {
@@ -85,9 +86,46 @@ pub fn Sample.plan(self) -> Plan {
     ],
     is_paced: @is_paced,
     cushion: Minutes(@cushion),
+    extra_trucks: @extra_trucks,
   }
 }
 
 pub fn Sample.text(self) -> Text { @plan().text() }
 
 pub fn Sample.job(self) -> Job { @plan().job() }
+
+const overlay_file: Str = embed "../examples/overlay.job"
+const paced_file: Str = embed "../examples/paced.job"
+
+// The text of examples/overlay.job. Each change is a line, which takes the place of the one with
+// its name, or else goes at the end. The lines that are named in `without` are left out.
+pub fn overlay(changes: [Str] = [], without: [Str] = []) -> Text {
+  changed(overlay_file, changes, without)
+}
+
+// The same for examples/paced.job.
+pub fn paced_overlay(changes: [Str]) -> Text { changed(paced_file, changes, []) }
+
+fn changed(file: Str, changes: [Str], without: [Str]) -> Text {
+  var lines = file.lines().map(line => Text(line))
+  for name in without {
+    _ = lines.remove(find_line(lines, name) else panic("there's no such line"))
+  }
+
+  for change in changes {
+    if find_line(lines, change.cut(':').0) is some(at) {
+      lines[at] = change
+    } else {
+      lines.push(change)
+    }
+  }
+
+  lines.join("\n") + "\n"
+}
+
+fn find_line(lines: [Text], name: Str) -> Int? {
+  lines.find_where(line => line.starts_with("{name}:"))
+}
+
+expect overlay() == overlay_file
+expect changed("a: 1\nb: 2\nc: 3\n", ["d: 4", "a: 5"], ["b"]) == "a: 5\nc: 3\nd: 4\n"
