@@ -4,8 +4,9 @@ import ./drawn_jobs { draw_plans, realistic_jobs }
 import ./fraction { Fraction, exact }
 import ./model { SmallFleet }
 import ./model_report { squeezed }
+import ./printout { Printout }
 import ./sample_jobs { Plan, Row, Sample, overlay, paced_overlay }
-import ./units { Minutes, Tons }
+import ./units { Minutes }
 
 fn with_tool(scene: fn()) {
   scenarios.run(main, autostart: false, files: [("job", Sample { total: 90 }.text())], scene)
@@ -16,10 +17,7 @@ fn run_sample(sample: Sample, options: Str = "") -> CommandResult {
 }
 
 // The report's first paragraph, on one line.
-fn verdict_of(sample: Sample) -> Text {
-  (verdict, _) = run_sample(sample).stdout.cut_text("\n\n")
-  squeezed(verdict)
-}
+fn verdict_of(sample: Sample) -> Text { squeezed(Printout(run_sample(sample).stdout).verdict()) }
 
 fn expect_report(input: Str, stdout: Str, options: Str = "", exit_code: Int = 0) {
   with_tool(() => {
@@ -755,8 +753,7 @@ fn expect_the_models_report(plan: Plan, chosen: Int?) {
   expect printed.contains(squeezed("{model_report.account(fleet, story)} {sheet} Timeline"))
   expect printed.ends_with(model_report.load_list(plan, story))
 
-  (_, some(comparison)) = ran.stdout.cut_text("(min)\n") else panic("there's no comparison")
-  lines = comparison.cut_text("\n\n").0.lines().map(line => squeezed(line))
+  lines = Printout(ran.stdout).comparison()
   rows = lines.filter(line => not line.starts_with("Any"))
   for i, expected in stories {
     at = min(i, rows.size - 1)
@@ -806,22 +803,13 @@ test "busy jobs' extra trucks have the model's figures" with scenarios {
   })
 }
 
-// The fleet to book and its count of extras, if the report books any.
-fn printed_booking(stdout: Str) -> (Int, Int)? {
-  words = (try stdout.cut_text("\nBook ").1).words().list()
-  (try words[0].to_int(), words[3].to_int() else panic("the line counts the extra trucks"))
-}
-
 // Whatever the planner is told to book, its waste is in the opening paragraph, and a table that may
 // be to blame is noted. One truck is shown, since it never queues, and so gives nothing away.
 fn expect_no_hidden_waste(plan: Plan) {
   stdout = run_command("- --trucks 1", input: plan.text()).stdout
-  (booked, _) = printed_booking(stdout) else return
-  story = model.play(plan, booked)
-  (_, some(booking)) = stdout.cut_text("\n\n").0.cut_text("\nBook ") else panic("it was found")
-  words = booking.words().list()
-  told = words.find("tons").map(at => Tons.read(words[at - 1].replace(",", "")) else -1)
-  expect (told else 0) == story.rejected
+  booked = Printout(stdout).booked() else return
+  story = model.play(plan, booked.fleet)
+  expect booked.rejected == story.rejected
   if model_report.needs_a_longer_table(plan, [story]) { expect stdout.contains("\nNote:") }
 }
 
@@ -849,42 +837,18 @@ test "busy jobs' bookings hide no wasted mix, whether it cools or outlasts the t
   })
 }
 
-fn minute_of_day(time: Str) -> Int {
-  [hour, minute] =
-    time[..5].split(':').filter_map(digits => digits.to_int()) else panic("that isn't a time")
-  60 * hour + minute
-}
-
-// When the drivers would come, by the sheet, with the earliest first.
-fn arrivals(stdout: Str) -> List<Int> {
-  (_, some(sheet)) = stdout.cut_text("Back\n") else panic("there's no sheet")
-  var times = Map<Int, Int>()
-  for line in sheet.cut_text("\n\n").0.lines() {
-    words = line.words().list()
-    if words[0].to_int() is some(truck) {
-      times[truck] = minute_of_day(words[2])
-    } else if line.cut_text(" by from ") is (names, some(time)) {
-      named = names.words().filter_map(word => word.to_int())
-      for truck in named[0]..=named[named.size - 1] {
-        _ = times.get_or_insert(truck, minute_of_day(time))
-      }
-    }
-  }
-
-  times.values().sorted()
-}
-
 // The trucks that do come have to be in time for the run of a fleet of their own size. At worst,
 // those that are missing are the ones that were called first.
 fn expect_cover_for_missing_trucks(plan: Plan) {
   noon = 12 * 60
   stdout = run_command("-", input: Plan { ..plan, paving_starts: noon }.text()).stdout
-  (booked, extra) = printed_booking(stdout) else return
-  called = arrivals(stdout)
-  expect called.size == booked
+  printout = Printout(stdout)
+  booked = printout.booked() else return
+  called = printout.arrivals()
+  expect called.size == booked.fleet
 
-  for missing in 0..=extra {
-    story = model.play(plan, booked - missing)
+  for missing in 0..=booked.extra {
+    story = model.play(plan, booked.fleet - missing)
     start = story.start else panic("a fleet that works starts the paver")
     expect story.works
     for i, arrival in called[missing..] {
@@ -912,24 +876,14 @@ test "busy jobs' sheets cover for as many missing trucks as there are extras" wi
   })
 }
 
-// Takes the line about extra trucks out of a report, and returns the fleet that it names.
-fn without_booking(stdout: Str) -> (Text, Int?) {
-  (verdict, some(rest)) = stdout.cut_text("\n\n") else panic("a report has several parts")
-  lines = verdict.lines()
-  from = lines.find_where(line => line.starts_with("Book") or line.starts_with("Your limit"))
-    else return (stdout, none)
-  to = lines.find_where(line => line.starts_with("Loads are paced")) else lines.size
-  fleet = (lines[from].words().get(1) else panic("the line has several words")).to_int()
-  ("{lines[..from].join("\n")}\n{lines[to..].map(line => "{line}\n").join("")}\n{rest}", fleet)
-}
-
 test "but for its new line, the report is the one that --trucks gives" with scenarios {
   var printed = ""
   with_tool(() => {
     for plan in busy_jobs_with_extra_trucks() {
       ran = run_command("-", input: plan.text())
-      (stdout, fleet) = without_booking(ran.stdout)
-      options = fleet.map(trucks => "--trucks {trucks}") else ""
+      printout = Printout(ran.stdout)
+      stdout = Printout { ..printout, booking: "" }.text()
+      options = printout.booked().map(booked => "--trucks {booked.fleet}") else ""
       expect run_command("- {options}", input: Plan { ..plan, extra_trucks: 0 }.text())
         == CommandResult { ..ran, stdout }
       printed += squeezed(ran.stdout)
@@ -941,17 +895,9 @@ test "but for its new line, the report is the one that --trucks gives" with scen
   }
 }
 
-// The number of trucks that the report asks for, if too few trucks is its only reason.
-fn advised_fleet(plan: Plan) -> Int? {
-  stdout = run_command("-", input: plan.text()).stdout
-  if stdout.count("\n- ") != 1 { return none }
-  printed = squeezed(stdout)
-  advice = try printed.cut_text("needs at least ").1
-  advice.cut(' ').0.to_int() else panic("the advice has no number")
-}
-
 fn expect_the_advice_to_work(plan: Plan) {
-  fleet = advised_fleet(Plan { ..plan, max_trucks: 1 }) else return
+  stdout = run_command("-", input: Plan { ..plan, max_trucks: 1 }.text()).stdout
+  fleet = Printout(stdout).advised_fleet() else return
   ran = run_command("-", input: Plan { ..plan, max_trucks: fleet }.text())
   expect ran.exit_code == 0
   expect squeezed(ran.stdout).contains("{model_report.goal(plan)} is {fleet} trucks.")
@@ -970,20 +916,11 @@ test "realistic jobs that are only short of trucks work with those asked for" wi
   })
 }
 
-// The fleet that a prompt job's report promises for pacing, or none if it doesn't speak of pacing.
-fn promised_fleet(stdout: Str) -> Int? {
-  if not stdout.contains("paced") { return none }
-  last_line = stdout.cut_text("\n\n").0.lines().last() else panic("a report has a first paragraph")
-  fleet = last_line.words().get(3)?.to_int() else panic("the promise has no number")
-  expect last_line == "With \"dispatch: paced\", {fleet} trucks would keep the paver moving."
-  fleet
-}
-
 // Pacing is suggested just when it's needed and would help. Returns whether it was.
 fn expect_true_advice_on_pacing(plan: Plan) -> Bool {
   prompt = run_command("-", input: Plan { ..plan, is_paced: false, cushion: 0 }.text())
   when_paced = run_command("-", input: Plan { ..plan, is_paced: true, cushion: 0 }.text())
-  promised = promised_fleet(prompt.stdout)
+  promised = Printout(prompt.stdout).promised_fleet()
   expect (promised is not none) == (prompt.exit_code == 1 and when_paced.exit_code == 0)
   fleet = promised else return false
   expect when_paced.stdout.starts_with(
