@@ -2,13 +2,13 @@
 import server/scenarios { CommandResult, run_command, start_command }
 import ./drawn_jobs { draw_plans, realistic_jobs }
 import ./fraction { Fraction, exact }
-import ./model { SmallFleet }
+import ./model { SmallFleet, busy_jobs_with_extra_trucks }
 import ./model_report { squeezed }
 import ./printout { Printout }
 import ./sample_jobs { Plan, Row, Sample, overlay, paced_overlay }
 import ./units { Minutes }
 
-fn with_tool(scene: fn()) {
+pub fn with_tool(scene: fn()) {
   scenarios.run(main, autostart: false, files: [("job", Sample { total: 90 }.text())], scene)
 }
 
@@ -688,119 +688,6 @@ test "numbers near the edge of an Int are either refused or reported, with no ov
       }
     }
   }
-}
-
-// Holds every figure that's printed against the model, which tries each fleet up to the limit.
-fn expect_the_models_report(plan: Plan, chosen: Int?) {
-  stories = List.filled_by(plan.max_trucks, i => model.play(plan, i + 1))
-  best = model_report.best_fleet(stories)
-  is_booking = plan.extra_trucks > 0 and stories[best - 1].works
-  to_book = if is_booking { model_report.fleet_to_book(plan, stories) } else { best }
-  fleet = chosen else to_book
-  story = model.play(plan, fleet)
-  options = chosen.map(trucks => "--trucks {trucks}") else ""
-  ran = run_command("- --all --loads {options}", input: plan.text())
-  printed = squeezed(ran.stdout)
-
-  expect ran.exit_code == if stories[best - 1].works { 0 } else { 1 }
-  expect printed.starts_with(model_report.headline(plan, best, stories[best - 1]))
-  expect printed.contains(" But ") == (stories[best - 1].works and stories[best - 1].rejected > 0)
-  expect printed.contains("least time with {best.with_noun("truck")}.")
-    == (stories[best - 1].laid > 0 and not stories[best - 1].works)
-
-  if plan.is_paced {
-    expect ran.stdout.contains("\n{model_report.pacing(plan)}\n\n")
-    expect not printed.contains("queue.")
-  } else if not stories[best - 1].works and model_report.pacing_advice(plan) is some(advice) {
-    expect ran.stdout.contains("\n{advice}\n\n") and printed.count("paced") == 1
-  } else {
-    expect not printed.contains("paced")
-  }
-
-  if model_report.dropped_hold(plan, story) is some(reason) {
-    expect printed.find_bytes(reason) == printed.find_bytes("- ") and printed.contains(reason)
-  } else {
-    expect not printed.contains("can't wait")
-  }
-
-  var quoted = stories + [story]
-  if is_booking {
-    line = model_report.booking_lines(plan, stories)
-    expect printed.contains(". {line} {if plan.is_paced { "Loads are paced" } else { "" }}")
-    expect printed.count("Your limit") == line.count("Your limit")
-    expect printed.count("would stop") == line.count("would stop")
-    expect printed.count("in the queue") == line.count("in the queue")
-  } else {
-    expect not printed.contains("extra")
-  }
-
-  if model_report.advice_that_fails(plan) is some((advised, trial)) {
-    expect printed.contains(model_report.second_reason(plan, advised, trial))
-    quoted.push(trial)
-  } else {
-    expect not printed.contains("Loads also")
-  }
-
-  expect printed.count("Note:")
-    == if model_report.needs_a_longer_table(plan, quoted) { 1 } else { 0 }
-  if plan.cooling.all(row => row.degrees >= plan.laying_temperature) {
-    for blame in ["cool too much", "spoil", "below"] { expect not printed.contains(blame) }
-  } else {
-    expect not printed.contains("outlast")
-  }
-
-  sheet = model_report.call_out_sheet(plan, fleet, chosen else best, story)
-  expect printed.contains(squeezed("{model_report.account(fleet, story)} {sheet} Timeline"))
-  expect printed.ends_with(model_report.load_list(plan, story))
-
-  lines = Printout(ran.stdout).comparison()
-  rows = lines.filter(line => not line.starts_with("Any"))
-  for i, expected in stories {
-    at = min(i, rows.size - 1)
-    expect rows[at] == "{at + 1} {model_report.row(plan, expected)}"
-  }
-
-  expect rows.size <= plan.max_trucks
-  expect lines.has("Any larger fleet does just the same as {rows.size.with_noun("truck")}.")
-    == (rows.size < plan.max_trucks)
-}
-
-test "any realistic job's report has the model's figures" (seed: u64, chosen: SmallFleet?)
-    with scenarios {
-  with_tool(() => {
-    for plan in draw_plans(seed) { expect_the_models_report(plan, chosen) }
-  })
-}
-
-test "realistic jobs' reports have the model's figures" with scenarios {
-  with_tool(() => {
-    for plan in realistic_jobs() { expect_the_models_report(plan, none) }
-  })
-}
-
-test "any realistic job's extra trucks have the model's figures" (
-  seed: u64,
-  extra: SmallFleet,
-  chosen: SmallFleet?,
-) with scenarios {
-  with_tool(() => {
-    for plan in draw_plans(seed) {
-      expect_the_models_report(Plan { ..plan, extra_trucks: extra }, chosen)
-    }
-  })
-}
-
-// Their queues spoil loads, so extra trucks often stop the paver, as they seldom do in drawn jobs.
-fn busy_jobs_with_extra_trucks() -> List<Plan> {
-  var plans = model.busy_jobs()
-  for i, edit plan in plans { plan.extra_trucks = 1 + i % 7 }
-  plans
-}
-
-test "busy jobs' extra trucks have the model's figures" with scenarios {
-  with_tool(() => {
-    for plan in busy_jobs_with_extra_trucks() { expect_the_models_report(plan, none) }
-  })
 }
 
 // Whatever the planner is told to book, its waste is in the opening paragraph, and a table that may

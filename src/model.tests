@@ -278,3 +278,10 @@ pub fn busy_jobs() -> List<Plan> {
   paced = plans.map(plan => Plan { ..plan, is_paced: true })
   plans + paced + paced.map(plan => Plan { ..plan, cushion: 3 })
 }
+
+// Their queues spoil loads, so extra trucks often stop the paver, as they seldom do in drawn jobs.
+pub fn busy_jobs_with_extra_trucks() -> List<Plan> {
+  var plans = busy_jobs()
+  for i, edit plan in plans { plan.extra_trucks = 1 + i % 7 }
+  plans
+}
