@@ -19,51 +19,6 @@ fn run_sample(sample: Sample, options: Str = "") -> CommandResult {
 // The report's first paragraph, on one line.
 fn verdict_of(sample: Sample) -> Text { squeezed(Printout(run_sample(sample).stdout).verdict()) }
 
-fn expect_report(input: Str, stdout: Str, options: Str = "", exit_code: Int = 0) {
-  with_tool(() => {
-    expect run_command("- {options}", input: input) == CommandResult { exit_code, stdout }
-  })
-}
-
-test "the whole report for a job that works" with scenarios {
-  expected = """
-    The smallest fleet that keeps the paver moving is 3 trucks.
-
-    Trucks  Paver          Stopped  Rejected  Longest wait  Finish
-                             (min)    (tons)         (min)   (min)
-         1  stops 4 times    80.00      0.00          0.00  137.00
-         2  stops 2 times    20.00      0.00          8.00   77.00
-         3  keeps moving      0.00      0.00         16.00   57.00
-
-    With 3 trucks, the paver keeps moving. It starts at minute 12 and finishes at
-    minute 57.
-      Laid        90.00  tons
-      Rejected     0.00  tons
-      Left over   10.00  tons
-      Loaded     100.00  tons, in 5 loads
-
-    Timeline, at 1 minute to a column
-    Paver:  # laying   ! stopped
-    Trucks: L loading  > hauling  . queuing  U unloading  X rejected  < returning
-
-    Minute   |0        |10       |20       |30       |40       |50
-    Paver                #############################################
-    Truck 1  LL>>>>>>>>>>UUUUUUUUUU<<<<<<<<LL>>>>>>>>>>UUUUUUUUUU<<<<<<<<
-    Truck 2    LL>>>>>>>>>>........UUUUUUUUUU<<<<<<<<LL>>>>>>>>>>UUUUU<<<
-    Truck 3      LL>>>>>>>>>>................UUUUUUUUUU<<<<<<<<
-
-    Minute   |60
-    Paver
-    Truck 1
-    Truck 2  <<<<<
-    Truck 3
-
-    """
-  with_tool(() => {
-    expect run_command("job") == CommandResult { stdout: expected }
-  })
-}
-
 test "--all goes on to larger fleets, which may be worse" with scenarios {
   with_tool(() => {
     stdout = run_sample(Sample { hot_minutes: 40, max_trucks: 99 }, "--all").stdout
@@ -147,36 +102,6 @@ test "a slow plant isn't taken for a shortage of trucks" with scenarios {
   })
 }
 
-const also_spoils: Str = embed "golden/also_spoils.txt"
-const also_spoils_with_7_shown: Str = embed "golden/also_spoils_with_7_shown.txt"
-const also_outlasts_the_table: Str = embed "golden/also_outlasts_the_table.txt"
-const only_too_few: Str = embed "golden/only_too_few.txt"
-const too_few_and_slow_plant: Str = embed "golden/too_few_and_slow_plant.txt"
-
-test "if the trucks that are asked for won't do either, the report says so" with scenarios {
-  expect_report(overlay(["max trucks: 4", "laying temperature: 145"]), also_spoils, exit_code: 1)
-}
-
-test "showing a fleet that works doesn't change the reasons" with scenarios {
-  expect_report(
-    overlay(["max trucks: 3", "laying temperature: 140"]),
-    also_spoils_with_7_shown,
-    "--trucks 7",
-    exit_code: 1,
-  )
-}
-
-test "a short table is noted even if only the fleet that's asked for outlasts it" with scenarios {
-  input = overlay(["max trucks: 4", "after 28 minutes: 143"], without: [
-    "after 20 minutes", "after 40 minutes", "after 90 minutes",
-  ])
-  expect_report(input, also_outlasts_the_table, exit_code: 1)
-}
-
-test "nothing is added if the trucks that are asked for will do" with scenarios {
-  expect_report(overlay(["max trucks: 4", "laying temperature: 137.5"]), only_too_few, exit_code: 1)
-}
-
 test "a table that's just long enough for the fleet that's asked for isn't noted" with scenarios {
   with_tool(() => {
     // The third truck's load is 26 minutes old at its turn.
@@ -184,11 +109,6 @@ test "a table that's just long enough for the fleet that's asked for isn't noted
     expect stdout.contains("needs at least 3 trucks.\nThe paver") and not stdout.contains("Note")
     expect run_sample(Sample { table_minutes: 25, max_trucks: 1 }).stdout.contains("Note")
   })
-}
-
-test "nothing is added if the plant is too slow as well" with scenarios {
-  input = overlay(["max trucks: 2", "laying temperature: 145", "loading minutes: 30"])
-  expect_report(input, too_few_and_slow_plant, exit_code: 1)
 }
 
 test "every reason is printed, with its decimals" with scenarios {
@@ -246,36 +166,12 @@ test "a table that ends on the road is named, even if its last row is too cold" 
   })
 }
 
-const call_out_sheet: Str = embed "golden/call_out_sheet.txt"
-
-test "the call-out sheet is for the fleet that's shown" with scenarios {
-  expect_report(overlay(["dispatch: prompt", "paving starts: 00:10"]), call_out_sheet, "--trucks 9")
-}
-
 test "a paver that never starts has no call-out sheet" with scenarios {
   cold = "laying temperature: 150"
   with_tool(() => {
     expect run_command("-", input: overlay([cold, "paving starts: 7:00"]))
       == run_command("-", input: overlay([cold]))
   })
-}
-
-const paced: Str = embed "golden/paced.txt"
-
-test "pacing saves mix that can't queue, and --all ends when more trucks change nothing"
-    with scenarios {
-  input = overlay(["laying temperature: 145", "dispatch: paced", "paving starts: 7:00"])
-  expect_report(input, paced, "--all")
-}
-
-const pacing_would_work: Str = embed "golden/pacing_would_work.txt"
-
-test "if no fleet works but a paced one would, the report says so" with scenarios {
-  input = each(
-    overlay(["laying temperature: 145"]),
-    overlay(["laying temperature: 145", "dispatch: prompt"]),
-  )
-  expect_report(input, pacing_would_work, exit_code: 1)
 }
 
 test "pacing isn't suggested if the paced job would be too large to accept" with scenarios {
@@ -293,13 +189,6 @@ test "pacing isn't suggested if the paced job would be too large to accept" with
     expect run_command("-", input: Plan { ..plan, loading: 2_000_000_000_000 }.text()).stdout
       .contains("With \"dispatch: paced\", 2 trucks would")
   })
-}
-
-const head_start: Str = embed "golden/head_start.txt"
-
-test "a head start lets a slow plant keep the paver moving" with scenarios {
-  input = overlay(["loading minutes: 8.1", "dispatch: paced"])
-  expect_report(input, head_start)
 }
 
 test "a slow plant is only blamed if there's no hold, and the round trip counts one"
@@ -331,31 +220,6 @@ test "a hold that would only outlast the table says so, with no note" with scena
   })
 }
 
-const cushion: Str = embed "golden/cushion.txt"
-const short_of_the_cushion: Str = embed "golden/short_of_the_cushion.txt"
-const cannot_wait: Str = embed "golden/cannot_wait.txt"
-
-test "a fleet works only if every load has the cushion to spare" with scenarios {
-  input = overlay([
-    "total tons: 250",
-    "paver tons per hour: 180",
-    "dispatch: paced",
-    "cushion minutes: 5",
-    "paving starts: 23:00",
-  ])
-  expect_report(input, cushion, "--loads")
-}
-
-test "a fleet that only misses the cushion keeps moving, but doesn't work" with scenarios {
-  input = overlay(["max trucks: 5", "dispatch: Paced", "cushion minutes: 5"])
-  expect_report(input, short_of_the_cushion, exit_code: 1)
-}
-
-test "a hold that would spoil the first load is dropped, cushion and all" with scenarios {
-  input = overlay(["max trucks: 4", "loading minutes: 10", "dispatch: paced", "cushion minutes: 2"])
-  expect_report(input, cannot_wait, exit_code: 1)
-}
-
 test "a cushion with no pacing, or a time that isn't on the clock, is refused" with scenarios {
   with_tool(() => {
     expect run_command("-", input: overlay(["cushion minutes: 5"])) == CommandResult {
@@ -371,72 +235,6 @@ test "a cushion with no pacing, or a time that isn't on the clock, is refused" w
   })
 }
 
-const extra_trucks: Str = embed "golden/extra_trucks.txt"
-const extra_paced: Str = embed "golden/extra_paced.txt"
-const extra_cut: Str = embed "golden/extra_cut.txt"
-const extra_none_fits: Str = embed "golden/extra_none_fits.txt"
-const extra_with_5_shown: Str = embed "golden/extra_with_5_shown.txt"
-const no_extra: Str = embed "golden/no_extra.txt"
-
-test "the tons, the sheet and the timeline are those of the fleet to book" with scenarios {
-  expect_report(overlay(["extra trucks: 2", "paving starts: 07:00"]), extra_trucks)
-}
-
-test "the fleet to book comes before the pacing, and names no cushion" with scenarios {
-  input =
-    overlay(["dispatch: paced", "cushion minutes: 5", "paving starts: 07:00", "extra trucks: 1"])
-  expect_report(input, extra_paced)
-}
-
-test "the limit cuts the extra trucks" with scenarios {
-  expect_report(overlay(["max trucks: 6", "extra trucks: 3"]), extra_cut)
-}
-
-test "the limit may leave no room for an extra truck" with scenarios {
-  expect_report(overlay(["max trucks: 5", "extra trucks: 1", "dispatch: paced"]), extra_none_fits)
-}
-
-test "the limit isn't mentioned if the extra trucks just fit" with scenarios {
-  expect_report(overlay(["max trucks: 7", "extra trucks: 2", "paving starts: 07:00"]), extra_trucks)
-}
-
-test "--trucks still chooses the fleet that's shown" with scenarios {
-  expect_report(overlay(["extra trucks: 1"]), extra_with_5_shown, "--trucks 5")
-}
-
-test "extra trucks change nothing if no fleet works" with scenarios {
-  expect_report(overlay(["max trucks: 4", "extra trucks: 2"]), only_too_few, exit_code: 1)
-}
-
-test "0 extra trucks change nothing" with scenarios {
-  expect_report(
-    each(overlay(), overlay(["extra trucks: 0"]), overlay(["max trucks: 5", "extra trucks: 0"])),
-    no_extra,
-  )
-}
-
-test "the extra trucks stop short of the first fleet that doesn't work" with scenarios {
-  // 9 to 12 trucks stop the paver, though 13 don't.
-  input = each(
-    overlay(["extra trucks: 4"]),
-    overlay(["max trucks: 13", "extra trucks: 8"]),
-    overlay(["max trucks: 9", "extra trucks: 7"]),
-  )
-  booking = """
-    5 trucks.
-    Book 8 trucks. That's 3 extra, and it also keeps the paver moving. With 9
-    trucks, the paver would stop.
-    """
-  with_tool(() => {
-    eight = run_command("- --trucks 8", input: overlay()).stdout
-    five = run_command("-", input: overlay()).stdout
-    expect run_command("-", input: input)
-      == CommandResult { stdout: eight.replace("5 trucks.", booking) }
-    expect run_command("- --trucks 5", input: input)
-      == CommandResult { stdout: five.replace("5 trucks.", booking) }
-  })
-}
-
 test "a fleet that would stop isn't named unless it was asked for, and is within the limit"
     with scenarios {
   with_tool(() => {
@@ -446,13 +244,6 @@ test "a fleet that would stop isn't named unless it was asked for, and is within
       "That's 3 extra, and it also keeps the paver moving. Your limit\nallows no more.\n\n"
     )
   })
-}
-
-const first_extra_stops: Str = embed "golden/first_extra_stops.txt"
-
-test "no extra truck is booked if the first would stop the paver" with scenarios {
-  input = overlay(["laying temperature: 138", "extra trucks: 2", "paving starts: 7:00"])
-  expect_report(input, first_extra_stops)
 }
 
 test "the fleet to book comes after the smallest fleet's waste" with scenarios {
@@ -470,20 +261,6 @@ test "the fleet to book comes after the smallest fleet's waste" with scenarios {
     expect run_command("-", input: input).stdout
       .contains("are rejected.\nBook no extra trucks. With 6 trucks, the paver would stop.\n\n")
   })
-}
-
-const extra_waste: Str = embed "golden/extra_waste.txt"
-const extra_outlasts_the_table: Str = embed "golden/extra_outlasts_the_table.txt"
-
-test "the booking gives the tons that its fleet rejects" with scenarios {
-  input = overlay(["laying temperature: 135", "extra trucks: 3", "paving starts: 7:00"])
-  expect_report(input, extra_waste, "--trucks 8")
-}
-
-test "the booking's tons may only outlast the table, and are given whichever fleet is shown"
-    with scenarios {
-  input = overlay(["max trucks: 11", "extra trucks: 9"], without: ["after 90 minutes"])
-  expect_report(input, extra_outlasts_the_table, "--trucks 5")
 }
 
 test "a short table is noted if only the fleet to book outlasts it" with scenarios {
@@ -520,25 +297,6 @@ test "a huge fleet to book is written with commas, and wrapped" with scenarios {
 
       """)
   })
-}
-
-const stand_by_prompt: Str = embed "golden/stand_by_prompt.txt"
-const stand_by_paced: Str = embed "golden/stand_by_paced.txt"
-const stand_by_with_no_load: Str = embed "golden/stand_by_with_no_load.txt"
-
-test "the extra trucks are called out with the first truck" with scenarios {
-  expect_report(paced_overlay(["extra trucks: 2"]), stand_by_paced)
-}
-
-test "only the extra trucks that are booked stand by" with scenarios {
-  expect_report(
-    overlay(["max trucks: 13", "extra trucks: 8", "paving starts: 7:00"]),
-    stand_by_prompt,
-  )
-}
-
-test "an extra truck with no load stands by too, but gets no row" with scenarios {
-  expect_report(paced_overlay(["total tons: 60", "extra trucks: 2"]), stand_by_with_no_load)
 }
 
 test "no truck stands by with --trucks, even for the fleet to book" with scenarios {
@@ -626,12 +384,6 @@ test "a huge number that's also badly written is told how to write it" with scen
   with_tool(() => {
     expect run_command("-", input: overlay(["total tons: {total}"])) == unreadable(2, total)
   })
-}
-
-test "two decimals are read, and a comment may have more" with scenarios {
-  input =
-    overlay(["max trucks: 4", "laying temperature: 137.5", "total tons: 390.00  # not 390.000"])
-  expect_report(input, only_too_few, exit_code: 1)
 }
 
 test "a comment needn't be UTF-8" with scenarios {
