@@ -97,6 +97,9 @@ pub fn Sample.job(self) -> Job { @plan().job() }
 const overlay_file: Str = embed "../examples/overlay.job"
 const paced_file: Str = embed "../examples/paced.job"
 
+// All of the examples' cooling table but its first row.
+pub const later_rows: [Str] = ["after 20 minutes", "after 40 minutes", "after 90 minutes"]
+
 // The text of examples/overlay.job. Each change is a line, which takes the place of the one with
 // its name, or else goes at the end. The lines that are named in `without` are left out.
 pub fn overlay(changes: [Str] = [], without: [Str] = []) -> Text {

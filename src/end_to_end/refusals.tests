@@ -1,7 +1,7 @@
 // What the command says of input that it refuses. job_file.tests tries more kinds of mistake.
 import server/scenarios { CommandResult, run_command }
 import ../main { run_sample, with_tool }
-import ../sample_jobs { Sample, overlay }
+import ../sample_jobs { Sample, later_rows, overlay }
 
 with scenarios
 
@@ -31,9 +31,7 @@ test "a third decimal is refused, even if it's 0" {
       expect run_command("-", input: overlay(["total tons: {total}"])) == unreadable(2, total)
     }
 
-    input = overlay(["after 20.000 minutes: 143"], without: [
-      "after 20 minutes", "after 40 minutes", "after 90 minutes",
-    ])
+    input = overlay(["after 20.000 minutes: 143"], without: later_rows)
     expect run_command("-", input: input) == unreadable(12, "20.000")
   })
 }
@@ -80,5 +78,24 @@ test "part of an extra truck is refused" {
       exit_code: 2,
       stderr: "asphalt: line 15: the number of extra trucks has to be a whole number, and 0 or more\n",
     }
+  })
+}
+
+test "a job that's too large to simulate has its largest number's line named" {
+  with_tool(() => {
+    expect run_command("-", input: overlay(["paver tons per hour: 9e16"])) == CommandResult {
+      exit_code: 2,
+      stderr: "asphalt: line 4: the job's numbers are too large to simulate exactly\n",
+    }
+  })
+}
+
+test "a bad setting is reported before the size of the job" {
+  with_tool(() => {
+    expect run_command("-", input: overlay(["total tons: 1e16", "extra trucks: -1"]))
+      == CommandResult {
+        exit_code: 2,
+        stderr: "asphalt: line 15: the number of extra trucks has to be a whole number, and 0 or more\n",
+      }
   })
 }

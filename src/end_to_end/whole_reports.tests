@@ -1,7 +1,7 @@
 // Compares whole reports, to the byte, with those that are expected.
 import server/scenarios { CommandResult, run_command }
 import ../main { with_tool }
-import ../sample_jobs { overlay, paced_overlay }
+import ../sample_jobs { later_rows, overlay, paced_overlay }
 
 with scenarios
 
@@ -106,9 +106,7 @@ test "showing a fleet that works doesn't change the reasons" {
 }
 
 test "a short table is noted even if only the fleet that's asked for outlasts it" {
-  input = overlay(["max trucks: 4", "after 28 minutes: 143"], without: [
-    "after 20 minutes", "after 40 minutes", "after 90 minutes",
-  ])
+  input = overlay(["max trucks: 4", "after 28 minutes: 143"], without: later_rows)
   expect_report(input, golden("also_outlasts_the_table"), exit_code: 1)
 }
 
@@ -118,6 +116,16 @@ test "if no fleet works but a paced one would, the report says so" {
     overlay(["laying temperature: 145", "dispatch: prompt"]),
   )
   expect_report(input, golden("pacing_would_work"), exit_code: 1)
+}
+
+test "a haul that outlasts a cold table has every load rejected" {
+  input = overlay(["total tons: 50", "haul minutes: 95", "paving starts: 7:00"])
+  expect_report(input, golden("never_starts"), "--loads", exit_code: 1)
+}
+
+test "a slow plant fails however high the limit is, and is told to pace" {
+  input = overlay(["loading minutes: 8.1", "max trucks: 1e16"])
+  expect_report(input, golden("slow_plant"), exit_code: 1)
 }
 
 // Pacing.
@@ -151,6 +159,13 @@ test "a fleet that only misses the cushion keeps moving, but doesn't work" {
 test "a hold that would spoil the first load is dropped, cushion and all" {
   input = overlay(["max trucks: 4", "loading minutes: 10", "dispatch: paced", "cushion minutes: 2"])
   expect_report(input, golden("cannot_wait"), exit_code: 1)
+}
+
+test "a hold that outlasts the table by a hundredth of a minute is dropped" {
+  input = overlay(["total tons: 100", "dispatch: paced", "cushion minutes: 25.01"], without: [
+    "after 90 minutes",
+  ])
+  expect_report(input, golden("hold_outlasts_the_table"), exit_code: 1)
 }
 
 // The fleet to book.
@@ -235,6 +250,17 @@ test "the booking's tons may only outlast the table, and are given whichever fle
   expect_report(input, golden("extra_outlasts_the_table"), "--trucks 5")
 }
 
+test "--all doesn't change the fleet to book, though it finds larger ones that work" {
+  input = overlay(["max trucks: 14", "extra trucks: 8", "paving starts: 7:00"])
+  expect_report(input, golden("extra_with_all"), "--all")
+}
+
+test "the smallest fleet may outlast the table, and leave no extra truck to book" {
+  input =
+    overlay(["total tons: 2400", "after 28 minutes: 143", "extra trucks: 1"], without: later_rows)
+  expect_report(input, golden("waste_and_no_extra"))
+}
+
 // Standing by.
 
 test "the extra trucks are called out with the first truck" {
@@ -253,4 +279,10 @@ test "an extra truck with no load stands by too, but gets no row" {
     paced_overlay(["total tons: 60", "extra trucks: 2"]),
     golden("stand_by_with_no_load"),
   )
+}
+
+test "an extra truck stands by for a job of one load, from the day before" {
+  input =
+    overlay(["total tons: 12.5", "loading minutes: 30", "extra trucks: 1", "paving starts: 0:30"])
+  expect_report(input, golden("stand_by_for_one_load"))
 }
