@@ -8,11 +8,22 @@ import ./search { Search }
 import ./simulation { simulate }
 import ./tally { Tally, does_the_job }
 
+// Why fewer extra trucks are booked than were asked for.
+pub type Cut =
+  | uncut
+  | by_limit
+  | by_failure(Tally)  // This is the run with one more truck, which doesn't work.
+
 pub data Booking {
   fleet: Fleet,
   extra: Int,  // How many more than the smallest fleet.
   tally: Tally,
-  one_too_many: Tally?,  // The run with one more truck, if its failure cut the extra trucks.
+  cut: Cut,
+}
+
+type Trial {
+  tally: Tally,
+  is_saturated: Bool,  // Whether it showed that any more trucks would only stand at the plant.
 }
 
 // Returns none if no fleet works, or the job asks for no extra trucks.
@@ -27,10 +38,11 @@ pub fn book(job: Job, found: Search) -> Booking? {
     wanted = min(smallest + job.extra_trucks, job.max_trucks)
     smallest <= booked.fleet <= wanted
       and booked.extra == booked.fleet - smallest
-      and (booked.one_too_many is none) == (booked.fleet == wanted)
+      and (booked.cut is :by_failure(_)) == (booked.fleet < wanted)
+      and (booked.cut is :uncut) == (booked.extra == job.extra_trucks)
   }
 
-  claim if result is some(booked) and booked.one_too_many is some(failed) {
+  claim if result is some(booked) and booked.cut is :by_failure(failed) {
     if simulate(job, booked.fleet + 1) returns run {
       failed == Tally.of(job, run.loads) and not does_the_job(job, run.loads)
     }
@@ -52,45 +64,59 @@ pub fn book(job: Job, found: Search) -> Booking? {
   if job.extra_trucks == 0 { return none }
   smallest = try found.smallest
   most = smallest + min(job.extra_trucks, job.max_trucks - smallest)
-  var tally = found.tallies[smallest - 1]
+  var tally = found.tally_of(smallest)
   for fleet in smallest..most {
     invariant if simulate(job, fleet) returns run { tally == Tally.of(job, run.loads) }
     invariant every tried in smallest..=fleet {
       if simulate(job, tried) returns run { does_the_job(job, run.loads) }
     }
 
-    // With --all, the search has already tried the next fleet.
-    var is_saturated = false
-    next = found.tallies.get(fleet) else {
-      run = simulate(job, fleet + 1)
-      is_saturated = not run.is_short_of_trucks
-      proof simulation.larger_fleets_do_the_same(job, fleet + 1)
-      Tally.of(job, run.loads)
+    next = try_fleet(job, found, fleet + 1)
+    if not next.tally.works {
+      return Booking { fleet, extra: fleet - smallest, tally, cut: :by_failure(next.tally) }
     }
 
-    if not next.works {
-      return Booking { fleet, extra: fleet - smallest, tally, one_too_many: next }
-    }
-
-    tally = next
-    if is_saturated { break }  // Any more trucks would only stand at the plant.
+    tally = next.tally
+    if next.is_saturated { break }
   }
 
-  Booking { fleet: most, extra: most - smallest, tally, one_too_many: none }
+  extra = most - smallest
+  cut: Cut = if extra < job.extra_trucks { :by_limit } else { :uncut }
+  Booking { fleet: most, extra, tally, cut }
+}
+
+// Simulates a fleet, unless the search already has, as it may with --all.
+fn try_fleet(job: Job, found: Search, fleet: Fleet) -> Trial {
+  proved require found.is_for(job)
+
+  claim if simulate(job, fleet) returns run { result.tally == Tally.of(job, run.loads) }
+  claim every larger: Fleet {
+    if result.is_saturated and larger > fleet and simulate(job, larger) returns run {
+      result.tally == Tally.of(job, run.loads)
+    }
+  }
+
+  if found.has_tried(fleet) {
+    return Trial { tally: found.tally_of(fleet), is_saturated: false }
+  }
+
+  run = simulate(job, fleet)
+  proof simulation.larger_fleets_do_the_same(job, fleet)
+  Trial { tally: Tally.of(job, run.loads), is_saturated: not run.is_short_of_trucks }
 }
 
 // The report says that one truck too many would stop the paver, and has no words for other
 // failures.
 pub proof fn fails_only_by_stopping(job: Job, extent: search.Extent) {
   claim if search.search(job, extent) returns found and simulate(job, found.best()) returns _ {
-    if book(job, found) is some(booked) and booked.one_too_many is some(failed) {
+    if book(job, found) is some(booked) and booked.cut is :by_failure(failed) {
       if simulate(job, booked.fleet + 1) returns _ { job.dispatch is :prompt and failed.stops > 0 }
     }
   }
 
   if search.search(job, extent) returns found
       and book(job, found) is some(booked)
-      and booked.one_too_many is not none {
+      and booked.cut is :by_failure(_) {
     obstacles.more_trucks_only_spoil(job, found.best(), booked.fleet + 1)
   }
 }

@@ -21,14 +21,14 @@ pub fn verdict(job: Job, found: Search, reasons: [Obstacle], booked: Booking?) -
 fn finding(job: Job, found: Search, reasons: [Obstacle]) -> Text {
   if found.smallest is some(fleet) {
     answer = headline(job, "The smallest fleet that {goal(job)} is {trucks(fleet)}.")
-    rejected = found.tallies[fleet - 1].rejected
+    rejected = found.tally_of(fleet).rejected
     if rejected == 0 { return answer }
     return answer + paragraph("But {waste(job, rejected)} in its queue, and are rejected.")
   }
 
   var text = headline(job, "No fleet within the limit of {trucks(job.max_trucks)} {goal(job)}.")
   for obstacle in reasons { text += paragraph(explain(job, obstacle), bullet: "- ") }
-  if found.tallies[found.best() - 1].start is not none {
+  if found.tally_of(found.best()).start is not none {
     text += "The paver is stopped for the least time with {trucks(found.best())}.\n"
   }
 
@@ -56,18 +56,18 @@ fn headline(job: Job, sentence: Str) -> Text {
 
 // What to book, why that's fewer trucks than were asked for, if it is, and what it wastes.
 fn extra_trucks(job: Job, booked: Booking?) -> Text {
-  Booking { fleet, extra, tally, one_too_many } = booked else return ""
-  if extra == 0 and one_too_many is none { return paragraph("Your limit allows no extra trucks.") }
+  Booking { fleet, extra, tally, cut } = booked else return ""
+  if extra == 0 and cut is :by_limit { return paragraph("Your limit allows no extra trucks.") }
   var text: Text = if extra == 0 {
     "Book no extra trucks."
   } else {
     "Book {trucks(fleet)}. That's {extra.with_commas()} extra, and it also keeps the paver moving."
   }
 
-  if one_too_many is not none {
-    text += " With {trucks(fleet + 1)}, the paver would stop."
-  } else if extra < job.extra_trucks {
-    text += " Your limit allows no more."
+  match cut {
+    :uncut => {}
+    :by_limit => text += " Your limit allows no more."
+    :by_failure(_) => text += " With {trucks(fleet + 1)}, the paver would stop."
   }
 
   if extra == 0 or tally.rejected == 0 { return paragraph(text) }
@@ -223,7 +223,7 @@ pub fn table_warning(job: Job, tallies: [Tally], reasons: [Obstacle], booked: Bo
   is_outlasted = tallies.any(tally => tally.loads_past_table > 0)
     or reasons.any(obstacle => obstacle is :also_spoils(_, _))
     or (booked?.tally is some(tally) and tally.loads_past_table > 0)
-    or (booked?.one_too_many is some(tally) and tally.loads_past_table > 0)
+    or (booked?.cut is some(:by_failure(tally)) and tally.loads_past_table > 0)
   if not is_outlasted { return none }
   paragraph("""
     Note: some loads were rejected only because they were older than the cooling table, which ends

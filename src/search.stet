@@ -31,6 +31,14 @@ pub spec fn Search.is_for(self, job: Job) -> Bool {
   }
 }
 
+pub fn Search.has_tried(self, fleet: Fleet) -> Bool { fleet <= @tallies.size }
+
+pub fn Search.tally_of(self, fleet: Fleet) -> Tally {
+  require @has_tried(fleet)
+
+  @tallies[fleet - 1]
+}
+
 pub fn search(job: Job, extent: Extent) -> Search {
   claim never panics
   claim terminates
