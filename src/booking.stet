@@ -1,4 +1,4 @@
-// Adds the planner's extra trucks to the smallest fleet.
+// Decides which fleet is booked, with the planner's extra trucks, and which the report shows.
 //
 // More trucks make a longer queue, which may spoil loads and stop the paver, and any of them may
 // not turn up. So they're added one by one, and each fleet on the way has to work.
@@ -19,6 +19,12 @@ pub data Booking {
   extra: Int,  // How many more than the smallest fleet.
   tally: Tally,
   cut: Cut,
+}
+
+// The fleet whose tons, call-out sheet and timeline are shown.
+pub data Lineup {
+  fleet: Fleet,
+  regulars: Fleet,  // Any trucks that are numbered above this stand by.
 }
 
 type Trial {
@@ -103,6 +109,14 @@ fn try_fleet(job: Job, found: Search, fleet: Fleet) -> Trial {
   run = simulate(job, fleet)
   proof simulation.larger_fleets_do_the_same(job, fleet)
   Trial { tally: Tally.of(job, run.loads), is_saturated: not run.is_short_of_trucks }
+}
+
+// `chosen` is the fleet from --trucks. That asks how a fleet of just that size would do, and books
+// nothing, so none of its trucks stands by.
+pub fn lineup(found: Search, booked: Booking?, chosen: Fleet?) -> Lineup {
+  if chosen is some(fleet) { return Lineup { fleet, regulars: fleet } }
+  best = found.best()
+  Lineup { fleet: booked?.fleet else best, regulars: best }
 }
 
 // The report says that one truck too many would stop the paver, and has no words for other

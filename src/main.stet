@@ -4,7 +4,7 @@
 import cli
 import io
 import system
-import ./booking
+import ./booking { Lineup }
 import ./call_out
 import ./job { Fleet, Job }
 import ./job_file
@@ -41,7 +41,7 @@ fn full_report(job: Job, found: Search, options: Options) -> Text {
 
   reasons: List<Obstacle> = if found.smallest is none { obstacles.find(job) } else { [] }
   booked = booking.book(job, found)
-  fleet = options.trucks else booked?.fleet else found.best()
+  Lineup { fleet, regulars } = booking.lineup(found, booked, options.trucks)
   run = simulate(job, fleet)
   tally = Tally.of(job, run.loads)
   var sections: List<Text> = [report.verdict(job, found, reasons, booked)]
@@ -52,7 +52,6 @@ fn full_report(job: Job, found: Search, options: Options) -> Text {
   sections.push(report.comparison(job, found))
   sections.push(report.account(job, fleet, tally))
   if job.paving_starts is some(paving_starts) and tally.start is some(start) {
-    regulars = options.trucks else found.best()
     sections.push(call_out.sheet(job, run, regulars, start, paving_starts))
   }
 
