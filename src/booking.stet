@@ -21,6 +21,11 @@ pub data Booking {
   cut: Cut,
 }
 
+// The run of the fleet to book, and that of any fleet that cut it.
+pub fn Booking.tallies(self) -> List<Tally> {
+  if @cut is :by_failure(failed) { [@tally, failed] } else { [@tally] }
+}
+
 // The fleet whose tons, call-out sheet and timeline are shown.
 pub data Lineup {
   fleet: Fleet,

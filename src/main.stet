@@ -8,12 +8,12 @@ import ./booking { Lineup }
 import ./call_out
 import ./job { Fleet, Job }
 import ./job_file
-import ./obstacles { Obstacle }
 import ./report
 import ./search { Search }
 import ./simulation { simulate }
 import ./tally { Tally }
 import ./timeline
+import ./verdict { Verdict }
 
 // Finds the smallest fleet of asphalt trucks that keeps the paver moving.
 data Options {
@@ -39,13 +39,12 @@ fn full_report(job: Job, found: Search, options: Options) -> Text {
 
   claim terminates
 
-  reasons: List<Obstacle> = if found.smallest is none { obstacles.find(job) } else { [] }
-  booked = booking.book(job, found)
-  Lineup { fleet, regulars } = booking.lineup(found, booked, options.trucks)
+  verdict = Verdict.of(job, found)
+  Lineup { fleet, regulars } = booking.lineup(found, verdict.booked, options.trucks)
   run = simulate(job, fleet)
   tally = Tally.of(job, run.loads)
-  var sections: List<Text> = [report.verdict(job, found, reasons, booked)]
-  if report.table_warning(job, found.tallies + [tally], reasons, booked) is some(warning) {
+  var sections: List<Text> = [report.opening(job, found, verdict)]
+  if report.table_warning(job, found.tallies + verdict.tallies() + [tally]) is some(warning) {
     sections.push(warning)
   }
 

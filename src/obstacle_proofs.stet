@@ -265,12 +265,12 @@ spec fn applies(job: Job, fleet: Int, loads: [Load], obstacle: Obstacle) -> Bool
     :too_few_trucks(fewest) => fewest == fewest_trucks(job) and fewest > job.max_trucks
     :spoils_in_queue(fewest) =>
       fewest == fewest_trucks(job) and fewest <= job.max_trucks and can_be_supplied(job)
-    :also_spoils(fewest, rejected) => fewest == fewest_trucks(job)
+    :also_spoils(fewest, trial) => fewest == fewest_trucks(job)
       and job.dispatch is :prompt
       and can_be_supplied(job)
       and if fleet == fewest {
         not is_paved_without_stopping(job, loads)
-          and rejected.units == job.capacity.units * loads.count(load => load.is_rejected)
+          and trial.rejected.units == job.capacity.units * loads.count(load => load.is_rejected)
       }
   }
 }

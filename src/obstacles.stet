@@ -5,16 +5,21 @@ import ./job { Fleet, Job, laying_time }
 import ./search
 import ./simulation { Load, ever_waits_for_a_truck, simulate, spoils }
 import ./tally { Tally, does_the_job, is_paved_without_stopping, laid_loads, stop_lengths }
-import ./units { Degrees, Tons }
+import ./units { Degrees }
 
 pub type Obstacle =
-  | cannot_wait               // The first load would be rejected after its hold, so it has none.
-  | arrives_cold(Degrees)     // Even a load that never waits is no hotter than this.
-  | table_ends_on_the_road    // The cooling table is shorter than the haul.
-  | slow_plant                // A load takes longer to fill than to lay, and there's no hold.
-  | too_few_trucks(Fleet)     // It takes at least this many, which is over the limit.
-  | spoils_in_queue(Fleet)    // This many trucks would do, if mix didn't cool as it waits.
-  | also_spoils(Fleet, Tons)  // Even the fleet that's asked for fails, and rejects this much.
+  | cannot_wait                // The first load would be rejected after its hold, so it has none.
+  | arrives_cold(Degrees)      // Even a load that never waits is no hotter than this.
+  | table_ends_on_the_road     // The cooling table is shorter than the haul.
+  | slow_plant                 // A load takes longer to fill than to lay, and there's no hold.
+  | too_few_trucks(Fleet)      // It takes at least this many, which is over the limit.
+  | spoils_in_queue(Fleet)     // This many trucks would do, if mix didn't cool as it waits.
+  | also_spoils(Fleet, Tally)  // Even the fleet that's asked for fails, and this is its run.
+
+// The run that was simulated to find this obstacle, if it took one.
+pub fn Obstacle.trial(self) -> Tally? {
+  if self is :also_spoils(_, trial) { trial } else { none }
+}
 
 // The fewest trucks that could keep up with the paver, or with the plant if that's slower: enough
 // to last one round trip and any hold, or to carry the whole job in one trip each.
@@ -56,9 +61,9 @@ pub spec fn bears_out(job: Job, fleet: Int, loads: [Load], obstacle: Obstacle) -
       } else {
         loads.first()?.is_rejected == false and (works or any load in loads { spoils(load) })
       }
-    :also_spoils(fewest, rejected) => if fleet == fewest {
-      rejected > 0
-        and rejected.units == job.capacity.units * loads.count(load => load.is_rejected)
+    :also_spoils(fewest, trial) => if fleet == fewest {
+      trial.rejected > 0
+        and trial.rejected.units == job.capacity.units * loads.count(load => load.is_rejected)
         and (every load in loads { load.is_rejected == spoils(load) })
         and stop_lengths(laid_loads(loads)).size > 0
         and not works
@@ -138,7 +143,7 @@ pub fn find(job: Job) -> List<Obstacle> {
   } else if obstacles is [:too_few_trucks(_)] {
     // The planner will hire this fleet, and the search never tried it.
     trial = Tally.of(job, simulate(job, fewest).loads)
-    if not trial.works { obstacles.push(:also_spoils(fewest, trial.rejected)) }
+    if not trial.works { obstacles.push(:also_spoils(fewest, trial)) }
   }
 
   proof are_borne_out(job, obstacles)

@@ -57,9 +57,9 @@ fn expect_true_obstacles(plan: Plan) {
         expect works(never_cools, fewest) and not works(never_cools, fewest - 1)
         for fleet in fewest..=plan.max_trucks { expect model.play(plan, fleet).rejected > 0 }
       }
-      :also_spoils(fewest, rejected) => {
+      :also_spoils(fewest, trial) => {
         story = model.play(plan, fewest)
-        expect works(never_cools, fewest) and story.stops > 0 and story.rejected == rejected
+        expect works(never_cools, fewest) and story.stops > 0 and story.rejected == trial.rejected
       }
     }
   }
@@ -98,6 +98,6 @@ test "the realistic jobs meet every obstacle" {
 
 test "spoilage is named whether or not the limit is high enough to supply the paver" {
   expect find(Sample { hot_minutes: 10, max_trucks: 2 }.job())
-    == [:too_few_trucks(3), :also_spoils(3, 140)]
+    is [:too_few_trucks(3), :also_spoils(3, Tally { rejected: 140, .. })]
   expect find(Sample { hot_minutes: 10, max_trucks: 3 }.job()) == [:spoils_in_queue(3)]
 }

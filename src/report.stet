@@ -8,17 +8,18 @@ import ./search { Search }
 import ./simulation { Run }
 import ./tally { Tally }
 import ./units { Ticks, Tons }
+import ./verdict { Verdict }
 
 const page_width = 80.0
 const shortest_wait_column = 4
 
-// The report's opening paragraph.
-pub fn verdict(job: Job, found: Search, reasons: [Obstacle], booked: Booking?) -> Text {
-  finding(job, found, reasons) + extra_trucks(job, booked) + pacing(job)
+// The report's first paragraph.
+pub fn opening(job: Job, found: Search, verdict: Verdict) -> Text {
+  finding(job, found, verdict) + extra_trucks(job, verdict.booked) + pacing(job)
 }
 
 // The smallest fleet that works, or else why there's none, and whether pacing would help.
-fn finding(job: Job, found: Search, reasons: [Obstacle]) -> Text {
+fn finding(job: Job, found: Search, verdict: Verdict) -> Text {
   if found.smallest is some(fleet) {
     answer = headline(job, "The smallest fleet that {goal(job)} is {trucks(fleet)}.")
     rejected = found.tally_of(fleet).rejected
@@ -27,12 +28,12 @@ fn finding(job: Job, found: Search, reasons: [Obstacle]) -> Text {
   }
 
   var text = headline(job, "No fleet within the limit of {trucks(job.max_trucks)} {goal(job)}.")
-  for obstacle in reasons { text += paragraph(explain(job, obstacle), bullet: "- ") }
+  for obstacle in verdict.reasons { text += paragraph(explain(job, obstacle), bullet: "- ") }
   if found.tally_of(found.best()).start is not none {
     text += "The paver is stopped for the least time with {trucks(found.best())}.\n"
   }
 
-  if obstacles.paced_fleet(job) is some(fleet) {
+  if verdict.paced_fleet is some(fleet) {
     text += paragraph("With \"dispatch: paced\", {trucks(fleet)} would keep the paver moving.")
   }
 
@@ -112,9 +113,10 @@ fn explain(job: Job, obstacle: Obstacle) -> Text {
       Loads {queue_fate(job)} in the queue. It takes {trucks(fewest)} to supply the paver, but from
       there up to the limit, loads wait so long that they're rejected, and the paver runs out of mix.
       """
-    :also_spoils(fewest, rejected) => """
-      Loads also {queue_fate(job)} in the queue. Even with {trucks(fewest)}, {brief(rejected)} tons
-      are rejected, and the paver stops. Raise the limit to see whether a larger fleet works.
+    :also_spoils(fewest, trial) => """
+      Loads also {queue_fate(job)} in the queue. Even with {trucks(fewest)},
+      {brief(trial.rejected)} tons are rejected, and the paver stops. Raise the limit to see whether
+      a larger fleet works.
       """
   }
 }
@@ -216,15 +218,10 @@ pub fn load_list(job: Job, run: Run) -> Text {
   unicode.format_table(rows, List.filled(rows[0].size, unicode.Align.right))
 }
 
-// Warns if any of these runs, or one that the verdict speaks of, rejected a load that was hot
-// enough for all the table says.
-pub fn table_warning(job: Job, tallies: [Tally], reasons: [Obstacle], booked: Booking?) -> Text? {
-  if not is_hot_to_the_end(job) { return none }
+// Warns if any of these runs rejected a load that was hot enough for all the table says.
+pub fn table_warning(job: Job, tallies: [Tally]) -> Text? {
   is_outlasted = tallies.any(tally => tally.loads_past_table > 0)
-    or reasons.any(obstacle => obstacle is :also_spoils(_, _))
-    or (booked?.tally is some(tally) and tally.loads_past_table > 0)
-    or (booked?.cut is some(:by_failure(tally)) and tally.loads_past_table > 0)
-  if not is_outlasted { return none }
+  if not (is_outlasted and is_hot_to_the_end(job)) { return none }
   paragraph("""
     Note: some loads were rejected only because they were older than the cooling table, which ends
     at {minutes(job, job.cooling.last().age)}. A longer table may change these results.
