@@ -1,7 +1,7 @@
 // The drivers' sheet, which puts a run on the clock.
 import unicode
 import ./job { Fleet, Job }
-import ./report
+import ./prose { paragraph }
 import ./simulation { Run, is_a_run }
 import ./units { Ticks, TimeOfDay, minutes_per_day }
 
@@ -44,7 +44,7 @@ fn stand_by(regulars: Fleet, fleet: Fleet, time: Str) -> Text {
     "Trucks {(regulars + 1).with_commas()} to {fleet.with_commas()} stand"
   }
 
-  report.paragraph("{who} by from {time}, to take any missing truck's turn.")
+  paragraph("{who} by from {time}, to take any missing truck's turn.")
 }
 
 fn whole_minutes(job: Job, time: Ticks, rounding: Round) -> Int {

@@ -1,17 +1,31 @@
 // Words the search's answer for the planner.
 import unicode
-import unicode/wrapping
 import ./booking { Booking }
 import ./job { Fleet, Job, laying_time }
 import ./obstacles { Obstacle }
+import ./prose { paragraph }
 import ./search { Search }
 import ./simulation { Run }
 import ./tally { Tally }
 import ./units { Ticks, Tons }
 import ./verdict { Verdict }
 
-const page_width = 80.0
-const shortest_wait_column = 4
+// Why loads were rejected after a wait, in the words for their tons and for the loads themselves.
+table Fate       | of_tons: Str                | of_loads: Str {
+  too_cold       | "cool too much"             | "spoil"
+  past_the_table | "outlast the cooling table" | "outlast the cooling table"
+}
+
+// The comparison's columns, from left to right.
+table Column    | heading: Str    | unit: Str | align: unicode.Align {
+  trucks        | "Trucks"        | ""        | :right
+  paver         | "Paver"         | ""        | :left
+  stopped       | "Stopped"       | "(min)"   | :right
+  rejected      | "Rejected"      | "(tons)"  | :right
+  shortest_wait | "Shortest wait" | "(min)"   | :right
+  longest_wait  | "Longest wait"  | "(min)"   | :right
+  finish        | "Finish"        | "(min)"   | :right
+}
 
 // The report's first paragraph.
 pub fn opening(job: Job, found: Search, verdict: Verdict) -> Text {
@@ -40,10 +54,13 @@ fn finding(job: Job, found: Search, verdict: Verdict) -> Text {
   text
 }
 
-fn waste(job: Job, rejected: Tons) -> Text {
-  fate = if is_hot_to_the_end(job) { "outlast the cooling table" } else { "cool too much" }
-  "{brief(rejected)} tons {fate}"
+// If the table's last row is still hot enough, a load can only be rejected for being older than
+// that.
+fn fate(job: Job) -> Fate {
+  if job.cooling.last().temperature >= job.laying_temperature { :past_the_table } else { :too_cold }
 }
+
+fn waste(job: Job, rejected: Tons) -> Text { "{brief(rejected)} tons {fate(job).of_tons}" }
 
 fn goal(job: Job) -> Text {
   if job.cushion == 0 { return "keeps the paver moving" }
@@ -88,7 +105,7 @@ fn explain(job: Job, obstacle: Obstacle) -> Text {
   match obstacle {
     :cannot_wait => """
       The mix can't wait. The first load would be held for {minutes(job, job.wanted_hold())}, and
-      would {queue_fate(job)}. So it isn't held.
+      would {fate(job).of_loads}. So it isn't held.
       """
     :arrives_cold(degrees) => {
       or_less = if job.cooling.last().age < job.haul_time { " or less" } else { "" }
@@ -107,26 +124,23 @@ fn explain(job: Job, obstacle: Obstacle) -> Text {
       """
     :too_few_trucks(fewest) => """
       There are too few trucks. A round trip takes {minutes(job, job.held_round_trip())}, and
-      {pace(job)}, so this job needs at least {trucks(fewest)}.
+      {bottleneck(job)}, so this job needs at least {trucks(fewest)}.
       """
     :spoils_in_queue(fewest) => """
-      Loads {queue_fate(job)} in the queue. It takes {trucks(fewest)} to supply the paver, but from
-      there up to the limit, loads wait so long that they're rejected, and the paver runs out of mix.
+      Loads {fate(job).of_loads} in the queue. It takes {trucks(fewest)} to supply the paver, but
+      from there up to the limit, loads wait so long that they're rejected, and the paver runs out
+      of mix.
       """
     :also_spoils(fewest, trial) => """
-      Loads also {queue_fate(job)} in the queue. Even with {trucks(fewest)},
+      Loads also {fate(job).of_loads} in the queue. Even with {trucks(fewest)},
       {brief(trial.rejected)} tons are rejected, and the paver stops. Raise the limit to see whether
       a larger fleet works.
       """
   }
 }
 
-fn queue_fate(job: Job) -> Text {
-  if is_hot_to_the_end(job) { "outlast the cooling table" } else { "spoil" }
-}
-
 // What the trucks have to keep up with, which is the slower of the plant and the paver.
-fn pace(job: Job) -> Text {
+fn bottleneck(job: Job) -> Text {
   laying = laying_time(job.capacity)
   if job.loading_time > laying {
     "the plant fills a truck every {minutes(job, job.loading_time)}"
@@ -137,32 +151,33 @@ fn pace(job: Job) -> Text {
 
 // A row for each fleet that was tried. The shortest wait is only shown if there's a cushion.
 pub fn comparison(job: Job, found: Search) -> Text {
+  columns = Column.all.filter(column => column is not :shortest_wait or job.cushion > 0)
   var rows: List<List<Text>> = [
-    ["Trucks", "Paver", "Stopped", "Rejected", "Shortest wait", "Longest wait", "Finish"],
-    ["", "", "(min)", "(tons)", "(min)", "(min)", "(min)"],
+    columns.map(column => Text(column.heading)),
+    columns.map(column => Text(column.unit)),
   ]
   for i, tally in found.tallies {
-    rows.push([
-      "{i + 1}",
-      paver_outcome(tally),
-      cell(job, tally.stopped_time, :up),
-      tally.rejected.text().with_commas(),
-      cell(job, tally.shortest_wait, :down),
-      cell(job, tally.longest_wait),
-      tally.finish.map(finish => cell(job, finish)) else "-",
-    ])
+    rows.push(columns.map(column => column.entry(job, i + 1, tally)))
   }
 
-  if job.cushion == 0 {
-    for edit row in rows { _ = row.remove(shortest_wait_column) }
-  }
-
-  var text = unicode.format_table(rows, [:right, :left, :right, :right, :right, :right, :right])
+  var text = unicode.format_table(rows, columns.map(column => column.align))
   if found.is_saturated {
     text += "Any larger fleet does just the same as {trucks(found.tallies.size)}.\n"
   }
 
   text
+}
+
+fn Column.entry(self, job: Job, fleet: Fleet, tally: Tally) -> Text {
+  match self {
+    :trucks => "{fleet}"
+    :paver => paver_outcome(tally)
+    :stopped => cell(job, tally.stopped_time, :up)
+    :rejected => tally.rejected.text().with_commas()
+    :shortest_wait => cell(job, tally.shortest_wait, :down)
+    :longest_wait => cell(job, tally.longest_wait)
+    :finish => tally.finish.map(finish => cell(job, finish)) else "-"
+  }
 }
 
 fn paver_outcome(tally: Tally) -> Text {
@@ -220,17 +235,12 @@ pub fn load_list(job: Job, run: Run) -> Text {
 
 // Warns if any of these runs rejected a load that was hot enough for all the table says.
 pub fn table_warning(job: Job, tallies: [Tally]) -> Text? {
-  is_outlasted = tallies.any(tally => tally.loads_past_table > 0)
-  if not (is_outlasted and is_hot_to_the_end(job)) { return none }
+  if fate(job) is :too_cold or tallies.all(tally => tally.loads_past_table == 0) { return none }
   paragraph("""
     Note: some loads were rejected only because they were older than the cooling table, which ends
     at {minutes(job, job.cooling.last().age)}. A longer table may change these results.
     """)
 }
-
-// If the table's last row is still hot enough, a load can only be rejected for being older than
-// that.
-fn is_hot_to_the_end(job: Job) -> Bool { job.cooling.last().temperature >= job.laying_temperature }
 
 fn trucks(count: Int) -> Text { count.with_noun("truck") }
 
@@ -244,10 +254,4 @@ fn minutes(job: Job, time: Ticks, rounding: Round = :half_up) -> Text {
 
 fn cell(job: Job, time: Ticks, rounding: Round = :half_up) -> Text {
   job.to_minutes(time, rounding).text().with_commas()
-}
-
-pub fn paragraph(prose: Str, bullet: Str = "") -> Text {
-  width = page_width - F64(bullet.size)
-  rows = wrapping.at_spaces(prose.replace("\n", " "), width, word => F64(word.size))
-  bullet + rows.join("\n" + " ".repeat(bullet.size)) + "\n"
 }
