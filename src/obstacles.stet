@@ -115,6 +115,22 @@ pub fn find(job: Job) -> List<Obstacle> {
       and job.max_trucks * laying_time(job.capacity) < job.round_trip() + job.hold()
       and job.max_trucks * job.loading_time < job.round_trip() + job.hold())
 
+  var obstacles = plain_obstacles(job)
+  if queue_obstacle(job, obstacles) is some(obstacle) { obstacles.push(obstacle) }
+  proof are_borne_out(job, obstacles)
+  obstacles
+}
+
+// The obstacles that show in a job's own numbers, with no search and no simulation.
+fn plain_obstacles(job: Job) -> List<Obstacle> {
+  // Nothing else can be in a paced job's way.
+  claim if job.dispatch is :paced and result.is_empty() {
+    fewest_trucks(job) <= job.max_trucks
+      and if simulate(job, fewest_trucks(job)) returns run { does_the_job(job, run.loads) }
+  } by {
+    pacing_needs_only_trucks(job)
+  }
+
   var obstacles = List<Obstacle>()
   if job.can_wait(0) and not job.can_wait(job.wanted_hold()) { obstacles.push(:cannot_wait) }
 
@@ -130,33 +146,31 @@ pub fn find(job: Job) -> List<Obstacle> {
   fewest = fewest_trucks(job)
   if fewest > job.max_trucks { obstacles.push(:too_few_trucks(fewest)) }
 
-  // A paced job's loads never spoil in the queue.
-  if job.dispatch is :paced {
-    proof are_borne_out(job, obstacles)
-    proof pacing_needs_only_trucks(job)
-    return obstacles
-  }
-
-  if obstacles.is_empty() {
-    // The plant and the trucks could keep up, so only rejected loads can stop the paver.
-    obstacles.push(:spoils_in_queue(fewest))
-  } else if obstacles is [:too_few_trucks(_)] {
-    // The planner will hire this fleet, and the search never tried it.
-    trial = Tally.of(job, simulate(job, fewest).loads)
-    if not trial.works { obstacles.push(:also_spoils(fewest, trial)) }
-  }
-
-  proof are_borne_out(job, obstacles)
   obstacles
 }
 
+// What the queue adds to the plain obstacles, for a job on which the search found no fleet.
+fn queue_obstacle(job: Job, plain: [Obstacle]) -> Obstacle? {
+  if job.dispatch is :paced { return none }  // Its loads never spoil in the queue.
+  match plain {
+    // The plant and the trucks could keep up, so only rejected loads can stop the paver.
+    [] => :spoils_in_queue(fewest_trucks(job))
+    // The planner will hire this fleet, and the search never tried it.
+    [:too_few_trucks(fewest)] => {
+      trial = Tally.of(job, simulate(job, fewest).loads)
+      if trial.works { none } else { :also_spoils(fewest, trial) }
+    }
+    else => none
+  }
+}
+
 // The smallest fleet that would work if the job were paced. That takes no search, since a paced job
-// works unless one of the obstacles is in its way.
+// works unless a plain obstacle is in its way.
 pub fn paced_fleet(job: Job) -> Fleet? {
   claim never panics
 
   paced = try job.paced()
-  if find(paced).is_empty() { fewest_trucks(paced) } else { none }
+  if plain_obstacles(paced).is_empty() { fewest_trucks(paced) } else { none }
 }
 
 // A planner who paces the job gets just the fleet that was promised, and none if none was.
