@@ -251,10 +251,8 @@ proof fn pacing_needs_only_trucks(job: Job) {
   }
 }
 
-// What `find` has seen in the job, or in this fleet's run, when it lists an obstacle.
-spec fn applies(job: Job, fleet: Int, loads: [Load], obstacle: Obstacle) -> Bool {
-  opaque
-
+// What `plain_obstacles` has seen in the job when it lists an obstacle.
+spec fn plainly_applies(job: Job, obstacle: Obstacle) -> Bool {
   on_arrival = job.cooling.temperature_at(job.haul_time)
   match obstacle {
     :cannot_wait => job.can_wait(0) and not job.can_wait(job.wanted_hold())
@@ -263,6 +261,15 @@ spec fn applies(job: Job, fleet: Int, loads: [Load], obstacle: Obstacle) -> Bool
     :table_ends_on_the_road => on_arrival is none
     :slow_plant => is_plant_slow(job) and job.hold() == 0
     :too_few_trucks(fewest) => fewest == fewest_trucks(job) and fewest > job.max_trucks
+    :spoils_in_queue(_) | :also_spoils(_, _) => false
+  }
+}
+
+// What `find` has seen in the job, or in this fleet's run, when it lists an obstacle.
+spec fn applies(job: Job, fleet: Int, loads: [Load], obstacle: Obstacle) -> Bool {
+  opaque
+
+  match obstacle {
     :spoils_in_queue(fewest) =>
       fewest == fewest_trucks(job) and fewest <= job.max_trucks and can_be_supplied(job)
     :also_spoils(fewest, trial) => fewest == fewest_trucks(job)
@@ -272,6 +279,7 @@ spec fn applies(job: Job, fleet: Int, loads: [Load], obstacle: Obstacle) -> Bool
         not is_paved_without_stopping(job, loads)
           and trial.rejected.units == job.capacity.units * loads.count(load => load.is_rejected)
       }
+    else => plainly_applies(job, obstacle)
   }
 }
 

@@ -71,6 +71,20 @@ pub spec fn bears_out(job: Job, fleet: Int, loads: [Load], obstacle: Obstacle) -
   }
 }
 
+// Each plain obstacle is listed just when it applies, and a dropped hold comes first.
+spec fn has_each_plain_obstacle(job: Job, listed: [Obstacle]) -> Bool {
+  on_arrival = job.cooling.temperature_at(job.haul_time)
+  (listed.first() == :cannot_wait) == (job.can_wait(0) and job.hold() < job.wanted_hold())
+    and listed.has(:table_ends_on_the_road) == (on_arrival is none)
+    and listed.any(obstacle => obstacle is :arrives_cold(_))
+      == ((on_arrival else job.cooling.last().temperature) < job.laying_temperature)
+    and listed.has(:slow_plant) == (is_plant_slow(job) and job.hold() == 0)
+    and listed.any(obstacle => obstacle is :too_few_trucks(_))
+      == (job.capacity * job.max_trucks < job.total
+        and job.max_trucks * laying_time(job.capacity) < job.round_trip() + job.hold()
+        and job.max_trucks * job.loading_time < job.round_trip() + job.hold())
+}
+
 // Lists what the planner has to change, for a job on which the search found no fleet.
 pub fn find(job: Job) -> List<Obstacle> {
   claim never panics
@@ -104,25 +118,23 @@ pub fn find(job: Job) -> List<Obstacle> {
   }
 
   // None is left out, except that spoilage is only blamed when nothing else is in the way.
-  claim (result.first() == :cannot_wait) == (job.can_wait(0) and job.hold() < job.wanted_hold())
-  claim result.has(:table_ends_on_the_road) == (job.cooling.temperature_at(job.haul_time) is none)
-  claim result.any(obstacle => obstacle is :arrives_cold(_))
-    == ((job.cooling.temperature_at(job.haul_time) else job.cooling.last().temperature)
-      < job.laying_temperature)
-  claim result.has(:slow_plant) == (is_plant_slow(job) and job.hold() == 0)
-  claim result.any(obstacle => obstacle is :too_few_trucks(_))
-    == (job.capacity * job.max_trucks < job.total
-      and job.max_trucks * laying_time(job.capacity) < job.round_trip() + job.hold()
-      and job.max_trucks * job.loading_time < job.round_trip() + job.hold())
+  claim has_each_plain_obstacle(job, result)
 
   var obstacles = plain_obstacles(job)
   if queue_obstacle(job, obstacles) is some(obstacle) { obstacles.push(obstacle) }
   proof are_borne_out(job, obstacles)
+  if job.dispatch is :paced {
+    proof pacing_needs_only_trucks(job)
+  }
+
   obstacles
 }
 
 // The obstacles that show in a job's own numbers, with no search and no simulation.
 fn plain_obstacles(job: Job) -> List<Obstacle> {
+  claim has_each_plain_obstacle(job, result)
+  claim every obstacle in result { plainly_applies(job, obstacle) }
+
   // Nothing else can be in a paced job's way.
   claim if job.dispatch is :paced and result.is_empty() {
     fewest_trucks(job) <= job.max_trucks
@@ -151,6 +163,10 @@ fn plain_obstacles(job: Job) -> List<Obstacle> {
 
 // What the queue adds to the plain obstacles, for a job on which the search found no fleet.
 fn queue_obstacle(job: Job, plain: [Obstacle]) -> Obstacle? {
+  claim if job.dispatch is :prompt and plain is [:too_few_trucks(fewest)] and result is none {
+    if simulate(job, fewest) returns run { does_the_job(job, run.loads) }
+  }
+
   if job.dispatch is :paced { return none }  // Its loads never spoil in the queue.
   match plain {
     // The plant and the trucks could keep up, so only rejected loads can stop the paver.
