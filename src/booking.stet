@@ -12,7 +12,7 @@ import ./tally { Tally, does_the_job }
 pub type Cut =
   | uncut
   | by_limit
-  | by_failure(Tally)  // This is the run with one more truck, which doesn't work.
+  | by_failure(Fleet, Tally)  // The fleet with one more truck doesn't work, and this is its run.
 
 pub data Booking {
   fleet: Fleet,
@@ -23,7 +23,7 @@ pub data Booking {
 
 // The run of the fleet to book, and that of any fleet that cut it.
 pub fn Booking.tallies(self) -> List<Tally> {
-  if @cut is :by_failure(failed) { [@tally, failed] } else { [@tally] }
+  if @cut is :by_failure(_, failed) { [@tally, failed] } else { [@tally] }
 }
 
 // The fleet whose tons, call-out sheet and timeline are shown.
@@ -49,14 +49,15 @@ pub fn book(job: Job, found: Search) -> Booking? {
     wanted = min(smallest + job.extra_trucks, job.max_trucks)
     smallest <= booked.fleet <= wanted
       and booked.extra == booked.fleet - smallest
-      and (booked.cut is :by_failure(_)) == (booked.fleet < wanted)
+      and (booked.cut is :by_failure(_, _)) == (booked.fleet < wanted)
       and (booked.cut is :uncut) == (booked.extra == job.extra_trucks)
   }
 
-  claim if result is some(booked) and booked.cut is :by_failure(failed) {
-    if simulate(job, booked.fleet + 1) returns run {
-      failed == Tally.of(job, run.loads) and not does_the_job(job, run.loads)
-    }
+  claim if result is some(booked) and booked.cut is :by_failure(next, failed) {
+    next == booked.fleet + 1
+      and if simulate(job, next) returns run {
+        failed == Tally.of(job, run.loads) and not does_the_job(job, run.loads)
+      }
   }
 
   // The planner is never told to book more than the limit, or given another fleet's figures.
@@ -84,7 +85,12 @@ pub fn book(job: Job, found: Search) -> Booking? {
 
     next = try_fleet(job, found, fleet + 1)
     if not next.tally.works {
-      return Booking { fleet, extra: fleet - smallest, tally, cut: :by_failure(next.tally) }
+      return Booking {
+        fleet,
+        extra: fleet - smallest,
+        tally,
+        cut: :by_failure(fleet + 1, next.tally),
+      }
     }
 
     tally = next.tally
@@ -128,14 +134,14 @@ pub fn lineup(found: Search, booked: Booking?, chosen: Fleet?) -> Lineup {
 // failures.
 pub proof fn fails_only_by_stopping(job: Job, extent: search.Extent) {
   claim if search.search(job, extent) returns found and simulate(job, found.best()) returns _ {
-    if book(job, found) is some(booked) and booked.cut is :by_failure(failed) {
+    if book(job, found) is some(booked) and booked.cut is :by_failure(_, failed) {
       if simulate(job, booked.fleet + 1) returns _ { job.dispatch is :prompt and failed.stops > 0 }
     }
   }
 
   if search.search(job, extent) returns found
       and book(job, found) is some(booked)
-      and booked.cut is :by_failure(_) {
+      and booked.cut is :by_failure(_, _) {
     obstacles.more_trucks_only_spoil(job, found.best(), booked.fleet + 1)
   }
 }

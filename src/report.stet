@@ -85,7 +85,7 @@ fn extra_trucks(job: Job, booked: Booking?) -> Text {
   match cut {
     :uncut => {}
     :by_limit => text += " Your limit allows no more."
-    :by_failure(_) => text += " With {trucks(fleet + 1)}, the paver would stop."
+    :by_failure(next, _) => text += " With {trucks(next)}, the paver would stop."
   }
 
   if extra == 0 or tally.rejected == 0 { return paragraph(text) }
