@@ -6,7 +6,8 @@ import ./job { ExtraTrucks, Fleet, Job }
 import ./obstacles
 import ./search { Search }
 import ./simulation { simulate }
-import ./tally { Tally, does_the_job }
+import ./supply { hot_mix_fails_in_the_queue, obstacles_decide_the_run }
+import ./tally { Tally, does_the_job, laid_loads, stop_lengths }
 
 // Why fewer extra trucks are booked than were asked for.
 pub type Cut =
@@ -130,6 +131,23 @@ pub fn lineup(found: Search, booked: Booking?, chosen: Fleet?) -> Lineup {
   Lineup { fleet: booked?.fleet else best, regulars: best }
 }
 
+// Once a fleet works, only a queue that spoils loads and stops the paver can undo a larger one.
+pub proof fn more_trucks_only_spoil(job: Job, fleet: Fleet, larger: Fleet) {
+  require fleet <= larger
+
+  claim if simulate(job, fleet) returns run and simulate(job, larger) returns other {
+    if does_the_job(job, run.loads) and not does_the_job(job, other.loads) {
+      job.dispatch is :prompt and stop_lengths(laid_loads(other.loads)).size > 0
+    }
+  }
+
+  if simulate(job, fleet) returns run and simulate(job, larger) returns other {
+    obstacles_decide_the_run(job, fleet, run.loads)
+    obstacles_decide_the_run(job, larger, other.loads)
+    if not other.loads[0].is_rejected { hot_mix_fails_in_the_queue(job, larger, other.loads) }
+  }
+}
+
 // The report says that one truck too many would stop the paver, and has no words for other
 // failures.
 pub proof fn fails_only_by_stopping(job: Job, extent: search.Extent) {
@@ -142,7 +160,7 @@ pub proof fn fails_only_by_stopping(job: Job, extent: search.Extent) {
   if search.search(job, extent) returns found
       and book(job, found) is some(booked)
       and booked.cut is :by_failure(_, _) {
-    obstacles.more_trucks_only_spoil(job, found.best(), booked.fleet + 1)
+    more_trucks_only_spoil(job, found.best(), booked.fleet + 1)
   }
 }
 

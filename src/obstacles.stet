@@ -4,6 +4,10 @@ part obstacle_proofs
 import ./job { Fleet, Job, laying_time }
 import ./search
 import ./simulation { Load, ever_waits_for_a_truck, simulate, spoils }
+import ./supply {
+  can_be_supplied, fewest_trucks, hot_mix_fails_in_the_queue, is_plant_slow,
+  obstacles_decide_the_run, pacing_needs_only_trucks,
+}
 import ./tally { Tally, does_the_job, is_paved_without_stopping, laid_loads, stop_lengths }
 import ./units { Degrees }
 
@@ -19,16 +23,6 @@ pub type Obstacle =
 // The run that was simulated to find this obstacle, if it took one.
 pub fn Obstacle.trial(self) -> Tally? {
   if self is :also_spoils(_, trial) { trial } else { none }
-}
-
-// The fewest trucks that could keep up with the paver, or with the plant if that's slower: enough
-// to last one round trip and any hold, or to carry the whole job in one trip each.
-fn fewest_trucks(job: Job) -> Fleet {
-  min(job.held_round_trip().ceil_div(job.time_per_load()), job.loads_needed())
-}
-
-spec fn is_plant_slow(job: Job) -> Bool {
-  job.total > job.capacity and job.loading_time > laying_time(job.capacity)
 }
 
 // Whether a fleet's run bears out what an obstacle tells the planner.
