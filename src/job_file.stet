@@ -10,19 +10,21 @@ pub fn Mistake.text(self) -> Text {
   if @line is some(line) { "line {line}: {@message}" } else { @message }
 }
 
-table Setting        | label: Str            | is_needed: Bool {
-  total              | "total tons"          | true
-  capacity           | "truck tons"          | true
-  paver_rate         | "paver tons per hour" | true
-  loading_time       | "loading minutes"     | true
-  haul_time          | "haul minutes"        | true
-  return_time        | "return minutes"      | true
-  max_trucks         | "max trucks"          | true
-  laying_temperature | "laying temperature"  | true
-  dispatch           | "dispatch"            | false
-  cushion            | "cushion minutes"     | false
-  paving_starts      | "paving starts"       | false
-  extra_trucks       | "extra trucks"        | false
+// A setting is counted if a run's times or tons are made from it, so it may be blamed for an
+// overflow.
+table Setting        | label: Str            | is_needed: Bool | is_counted: Bool {
+  total              | "total tons"          | true            | true
+  capacity           | "truck tons"          | true            | true
+  paver_rate         | "paver tons per hour" | true            | true
+  loading_time       | "loading minutes"     | true            | true
+  haul_time          | "haul minutes"        | true            | true
+  return_time        | "return minutes"      | true            | true
+  max_trucks         | "max trucks"          | true            | false
+  laying_temperature | "laying temperature"  | true            | false
+  dispatch           | "dispatch"            | false           | false
+  cushion            | "cushion minutes"     | false           | true
+  paving_starts      | "paving starts"       | false           | false
+  extra_trucks       | "extra trucks"        | false           | false
 }
 
 type Number = Decimal(2)
@@ -41,17 +43,6 @@ type Entries {
 
 const digits = ascii_set("0123456789")
 const too_large = "the job's numbers are too large to simulate exactly"
-
-// The settings that a run's times and tons are made from.
-const counted: List<Setting> = [
-  :total,
-  :capacity,
-  :paver_rate,
-  :loading_time,
-  :haul_time,
-  :return_time,
-  :cushion,
-]
 
 pub fn parse(text: Str) -> Job {
   claim never panics
@@ -142,9 +133,12 @@ fn entry(line: Int, text: Str) -> Entry {
 }
 
 // Whether this is a number, but one that's beyond a Number's range on either side of 0.
+// `Number.read` doesn't say why it refuses a text, so this reads it again as a float, which reaches
+// much further. That only chooses the message, so it needn't be exact.
 fn is_huge(written: Str) -> Bool {
+  largest_number = F64(Int.max_value()) / 100  // A Number is an Int that counts hundredths.
   value = written.parse_float() catch e { return e is :too_large }
-  value.abs() >= F64(Int.max_value()) / 100
+  value.abs() >= largest_number
 }
 
 // These numbers overflow together, and the largest is the likeliest to be wrong.
@@ -167,11 +161,12 @@ fn Entries.job(self) -> Job {
   loading_time = @given(:loading_time).ticks(rate)
   haul_time = @given(:haul_time).ticks(rate)
   return_time = @given(:return_time).ticks(rate)
-  max_trucks = @given(:max_trucks).fleet()
+  max_trucks = @max_trucks()
   cooling = @cooling_table(rate)
   cushion = @cushion(rate)
   extra_trucks = @extra_trucks()
   if not is_countable(total, capacity, loading_time, haul_time, return_time, @dispatch, cushion) {
+    counted = Setting.all.filter(setting => setting.is_counted)
     fail overflow(counted.filter_map(setting => @numbers.get(setting)))
   }
 
@@ -214,13 +209,14 @@ fn Entries.cushion(self, rate: Entry) -> Ticks {
   given.ticks(rate)
 }
 
-fn Entries.extra_trucks(self) -> ExtraTrucks {
-  Entry { line, value } = @numbers.get(:extra_trucks) else return 0
-  if value < 0 or value % 1 != 0 {
-    fail mistake(line, "the number of extra trucks has to be a whole number, and 0 or more")
-  }
+fn Entries.max_trucks(self) -> Fleet {
+  given = @given(:max_trucks)
+  given.whole_number(1, "the number of trucks has to be a whole number, and at least 1")
+}
 
-  value.to_int(:down)
+fn Entries.extra_trucks(self) -> ExtraTrucks {
+  given = @numbers.get(:extra_trucks) else return 0
+  given.whole_number(0, "the number of extra trucks has to be a whole number, and 0 or more")
 }
 
 fn Entries.cooling_table(self, rate: Entry) -> Cooling {
@@ -261,10 +257,10 @@ fn Entry.ticks(self, rate: Entry) -> Ticks {
 
 fn Entry.degrees(self) -> Degrees { Degrees.units(@value.units) }
 
-fn Entry.fleet(self) -> Fleet {
-  if @value < 1 or @value % 1 != 0 {
-    fail mistake(@line, "the number of trucks has to be a whole number, and at least 1")
-  }
+fn Entry.whole_number(self, least: Int, refusal: Str) -> Int {
+  claim if succeeds { result >= least }
 
-  @value.to_int(:down)
+  whole = @value.to_int(:down)
+  if @value % 1 != 0 or whole < least { fail mistake(@line, refusal) }
+  whole
 }
