@@ -2,7 +2,7 @@
 //
 // More trucks make a longer queue, which may spoil loads and stop the paver, and any of them may
 // not turn up. So they're added one by one, and each fleet on the way has to work.
-import ./job { ExtraTrucks, Fleet, Job }
+import ./job { Draft, ExtraTrucks, Fleet, Job }
 import ./obstacles
 import ./search { Search }
 import ./simulation { simulate }
@@ -170,7 +170,7 @@ pub proof fn extra_trucks_change_no_answer(
   extent: search.Extent,
   extra_trucks: ExtraTrucks,
 ) {
-  spec other = Job { ..job, extra_trucks }
+  spec other = Draft { ..job, extra_trucks }
   claim if search.search(job, extent) returns found and search.search(other, extent) returns again {
     again.smallest == found.smallest and again.tallies == found.tallies
   }

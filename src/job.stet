@@ -15,7 +15,8 @@ pub type ExtraTrucks = Int where it >= 0
 // A prompt plant fills each truck as soon as it can. A paced one goes no faster than the paver.
 pub type Dispatch = prompt | paced
 
-pub data Job {
+// A job whose size hasn't been checked yet.
+pub data Draft {
   total: Tons,
   capacity: Tons,
   paver_rate: TonsPerHour,
@@ -32,8 +33,9 @@ pub data Job {
 }
   where total > 0 and capacity > 0 and paver_rate > 0,
     loading_time >= 0 and haul_time >= 0 and return_time >= 0,
-    cushion >= 0 and (dispatch is :paced or cushion == 0),
-    is_countable(total, capacity, loading_time, haul_time, return_time, dispatch, cushion)
+    cushion >= 0 and (dispatch is :paced or cushion == 0)
+
+pub type Job = Draft where it.is_countable()
 
 // Returns none if there are too many ticks to count.
 pub fn to_ticks(minutes: Minutes, paver_rate: TonsPerHour) -> Ticks? {
@@ -94,11 +96,9 @@ pub fn Job.loading_gap(self) -> Ticks {
 }
 
 // How far a slow plant falls behind the paver by the last load.
-fn head_start(total: Tons, capacity: Tons, loading_time: Ticks) -> i128 {
-  require total > 0 and capacity > 0
-
-  lag = max(i128(loading_time) - i128(capacity.units) * ticks_per_hundredth_of_a_ton, 0)
-  lag * (total.units.ceil_div(capacity.units) - 1)
+fn Draft.head_start(self) -> i128 {
+  lag = max(i128(@loading_time) - i128(@capacity.units) * ticks_per_hundredth_of_a_ton, 0)
+  lag * (@total.units.ceil_div(@capacity.units) - 1)
 }
 
 // How long the paver would hold the first load, if mix didn't cool.
@@ -112,7 +112,7 @@ pub fn Job.wanted_hold(self) -> Ticks {
 
   match @dispatch {
     :prompt => 0
-    :paced => Int(@cushion + head_start(@total, @capacity, @loading_time))
+    :paced => Int(@cushion + @head_start())
   }
 }
 
@@ -156,51 +156,35 @@ pub fn Job.held_round_trip(self) -> Ticks { @round_trip() + @hold() }
 
 // The same job with a paced plant. It's none if that job would be refused, for too long a hold.
 pub fn Job.paced(self) -> Job? {
-  claim (result is not none)
-    == is_countable(@total, @capacity, @loading_time, @haul_time, @return_time, :paced, @cushion)
+  claim (result is not none) == Draft { ..self, dispatch: :paced }.is_countable()
   claim if result is some(other) {
-    other.dispatch is :paced and Job { ..other, dispatch: @dispatch } == self
+    other.dispatch is :paced and Draft { ..other, dispatch: @dispatch } == self
   }
 
-  if not is_countable(
-    @total, @capacity, @loading_time, @haul_time, @return_time, :paced, @cushion,
-  ) {
-    return none
-  }
-
-  Job { ..self, dispatch: :paced }
+  Job.of(Draft { ..self, dispatch: :paced })
 }
 
 // Whether the times and tons of every fleet's run fit in an Int. If a job needs n loads, a run
 // takes at most the hold, n round trips and n * n loads, as run_limits.stet proves.
-pub fn is_countable(
-  total: Tons,
-  capacity: Tons,
-  loading_time: Ticks,
-  haul_time: Ticks,
-  return_time: Ticks,
-  dispatch: Dispatch,
-  cushion: Ticks,
-) -> Bool {
-  require total > 0 and capacity > 0 and cushion >= 0
-
+pub fn Draft.is_countable(self) -> Bool {
   claim never panics
 
   // A job is refused only if those limits are too large.
-  spec needed = total.units.ceil_div(capacity.units)
-  spec trip = loading_time + haul_time + capacity.units * ticks_per_hundredth_of_a_ton + return_time
-  spec lag = max(loading_time - capacity.units * ticks_per_hundredth_of_a_ton, 0)
-  spec held = if dispatch is :paced { cushion + lag * (needed - 1) } else { 0 }
+  spec needed = @total.units.ceil_div(@capacity.units)
+  spec trip =
+    @loading_time + @haul_time + @capacity.units * ticks_per_hundredth_of_a_ton + @return_time
+  spec lag = max(@loading_time - @capacity.units * ticks_per_hundredth_of_a_ton, 0)
+  spec held = if @dispatch is :paced { @cushion + lag * (needed - 1) } else { 0 }
   claim result
     == (held + needed * trip <= Int.max_value()
-      and needed * needed * capacity.units <= Int.max_value())
+      and needed * needed * @capacity.units <= Int.max_value())
 
-  loads = i128(total.units.ceil_div(capacity.units))
+  loads = i128(@total.units.ceil_div(@capacity.units))
   round_trip =
-    i128(capacity.units) * ticks_per_hundredth_of_a_ton + loading_time + haul_time + return_time
-  hold = if dispatch is :paced { cushion + head_start(total, capacity, loading_time) } else { 0 }
+    i128(@capacity.units) * ticks_per_hundredth_of_a_ton + @loading_time + @haul_time + @return_time
+  hold = if @dispatch is :paced { @cushion + @head_start() } else { 0 }
   round_trip <= (Int.max_value() - hold).floor_div(loads)
-    and loads * capacity.units <= Int.max_value() / loads
+    and loads * @capacity.units <= Int.max_value() / loads
 }
 
 pub proof fn counts_fit(job: Job) {

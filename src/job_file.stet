@@ -1,6 +1,6 @@
 // Reads a job file, whose lines are `name: value`, in any order. A `#` starts a comment.
 import ./cooling { Cooling, Reading }
-import ./job { Dispatch, ExtraTrucks, Fleet, Job, is_countable, to_ticks }
+import ./job { Dispatch, Draft, ExtraTrucks, Fleet, Job, to_ticks }
 import ./units { Degrees, Minutes, Ticks, TimeOfDay, Tons, TonsPerHour }
 
 // A mistake in the file. It has no line if it's about the file as a whole.
@@ -154,36 +154,27 @@ fn Entries.job(self) -> Job {
     fail Mistake { line: none, message: "the file doesn't give: {labels}" }
   }
 
+  // If there are several mistakes, the first in this order is the one that's reported.
   rate = @given(:paver_rate)
-  paver_rate = TonsPerHour.units(@positive_hundredths(:paver_rate))
-  total = Tons.units(@positive_hundredths(:total))
-  capacity = Tons.units(@positive_hundredths(:capacity))
-  loading_time = @given(:loading_time).ticks(rate)
-  haul_time = @given(:haul_time).ticks(rate)
-  return_time = @given(:return_time).ticks(rate)
-  max_trucks = @max_trucks()
-  cooling = @cooling_table(rate)
-  cushion = @cushion(rate)
-  extra_trucks = @extra_trucks()
-  if not is_countable(total, capacity, loading_time, haul_time, return_time, @dispatch, cushion) {
-    counted = Setting.all.filter(setting => setting.is_counted)
-    fail overflow(counted.filter_map(setting => @numbers.get(setting)))
+  draft = Draft {
+    paver_rate: TonsPerHour.units(@positive_hundredths(:paver_rate)),
+    total: Tons.units(@positive_hundredths(:total)),
+    capacity: Tons.units(@positive_hundredths(:capacity)),
+    loading_time: @given(:loading_time).ticks(rate),
+    haul_time: @given(:haul_time).ticks(rate),
+    return_time: @given(:return_time).ticks(rate),
+    max_trucks: @max_trucks(),
+    cooling: @cooling_table(rate),
+    cushion: @cushion(rate),
+    extra_trucks: @extra_trucks(),
+    laying_temperature: @given(:laying_temperature).degrees(),
+    dispatch: @dispatch,
+    paving_starts: @paving_starts,
   }
 
-  Job {
-    total,
-    capacity,
-    paver_rate,
-    loading_time,
-    haul_time,
-    return_time,
-    max_trucks,
-    laying_temperature: @given(:laying_temperature).degrees(),
-    cooling,
-    dispatch: @dispatch,
-    cushion,
-    paving_starts: @paving_starts,
-    extra_trucks,
+  Job.of(draft) else {
+    counted = Setting.all.filter(setting => setting.is_counted)
+    fail overflow(counted.filter_map(setting => @numbers.get(setting)))
   }
 }
 

@@ -22,7 +22,7 @@ fn mistake_after(piece: Str, replacement: Str) -> Text {
 
 test "each setting goes to its own field" {
   minute = 1_800_000
-  expect parse(sample) == Job {
+  expect parse(sample) == Draft {
     total: 610.5,
     capacity: 20,
     paver_rate: 180,
@@ -172,7 +172,7 @@ fn mistake_in(lines: Str) -> Text { mistake_after(sample, with_lines(lines)) }
 test "dispatch is prompt or paced, in any letter case" {
   expect parse(with_lines(each("dispatch: prompt", "DISPATCH:Prompt "))) == parse(sample)
   expect parse(with_lines(each("dispatch: paced", "Dispatch:\tPACED # gently")))
-    == Job { ..parse(sample), dispatch: :paced }
+    == Draft { ..parse(sample), dispatch: :paced }
   for word in ["", "1", "pace", "paced prompt"] {
     expect mistake_in("dispatch: {word}").starts_with("11: dispatch has to be")
   }
@@ -185,7 +185,7 @@ test "a cushion is 0 or more minutes, and may come before its dispatch" {
   paced = parse(with_lines("dispatch: paced"))
   expect parse(with_lines("dispatch: paced\ncushion minutes: 0")) == paced
   expect parse(with_lines("cushion minutes: 2.5\ndispatch: paced"))
-    == Job { ..paced, cushion: 4_500_000 }
+    == Draft { ..paced, cushion: 4_500_000 }
   expect mistake_in("cushion minutes: -1\ndispatch: paced") == "11: minutes can't be negative"
   expect mistake_in("cushion minutes: 5.000\ndispatch: paced").starts_with("11: can't read")
   expect mistake_in("cushion minutes: 1e16\ndispatch: paced") == "11: {too_large}"
@@ -210,7 +210,7 @@ test "paving may start at any minute of the day, with or without a 0 in front" {
     for minute in 0..60 {
       for hh in ["{hour}", hour.zero_pad(2)] {
         job = parse(with_lines("Paving Starts:  {hh}:{minute.zero_pad(2)} # sharp"))
-        expect job == Job { ..parse(sample), paving_starts: 60 * hour + minute }
+        expect job == Draft { ..parse(sample), paving_starts: 60 * hour + minute }
       }
     }
   }
@@ -233,7 +233,8 @@ test "extra trucks are 0 unless they're given, with either dispatch" {
   plain = parse(with_lines(dispatch))
   expect plain.extra_trucks == 0
   for (written, extra_trucks) in [("0", 0), ("2", 2), ("2.0", 2), ("9e16", 9 * 10.pow(16))] {
-    expect parse(with_lines("Extra Trucks: {written}\n{dispatch}")) == Job { ..plain, extra_trucks }
+    expect parse(with_lines("Extra Trucks: {written}\n{dispatch}"))
+      == Draft { ..plain, extra_trucks }
   }
 }
 

@@ -1,6 +1,7 @@
 // Runs the real main on a simulated machine, and tries its options, streams and largest numbers.
 // The tests of what it prints are in end_to_end/.
 import server/scenarios { CommandResult, run_command, start_command }
+import ./job { Draft }
 import ./obstacles
 import ./sample_jobs { Sample }
 
@@ -87,7 +88,7 @@ test "numbers near the edge of an Int are either refused or reported, with no ov
 
         found = search.search(job, :every_fleet)
         expect report.load_list(job, simulate(job, 1)).size > 0
-        booked = booking.book(Job { ..job, extra_trucks: Int.max_value() }, found)
+        booked = booking.book(Draft { ..job, extra_trucks: Int.max_value() }, found)
         verdict = Verdict { ..Verdict.of(job, found), reasons: obstacles.find(job), booked }
         expect report.opening(job, found, verdict).size > 0
         expect report.comparison(job, found).size > 0

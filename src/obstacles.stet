@@ -1,7 +1,7 @@
 // Works out why no fleet within the limit works.
 part obstacle_proofs
 
-import ./job { Fleet, Job, laying_time }
+import ./job { Draft, Fleet, Job, laying_time }
 import ./search
 import ./simulation { Load, ever_waits_for_a_truck, simulate, spoils }
 import ./supply {
@@ -221,7 +221,7 @@ pub proof fn spoilage_is_real(job: Job, extent: search.Extent, fewest: Fleet, fl
 
 // The fleet that's asked for still works once the planner has raised the limit to match.
 pub proof fn raising_the_limit_works(job: Job, fewest: Fleet) {
-  spec raised = Job { ..job, max_trucks: fewest }
+  spec raised = Draft { ..job, max_trucks: fewest }
   claim if simulate(job, fewest) returns _ and simulate(raised, fewest) returns run {
     if find(job) == [:too_few_trucks(fewest)] { does_the_job(raised, run.loads) }
   }
