@@ -1,4 +1,5 @@
-import ./sample_jobs { Plan, Sample }
+import ./plan { Plan }
+import ./sample_jobs { Sample }
 import ./simulation { simulate }
 
 test clock {

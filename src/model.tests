@@ -2,46 +2,8 @@
 // from place to place, and a clock from each moment at which one is due to the next. Its minutes
 // and degrees are exact fractions.
 import ./fraction { Fraction, exact }
-import ./sample_jobs { Plan, Sample }
+import ./plan { Plan }
 import ./units { Tons }
-
-type Total = Int where 1 <= it <= 70
-type Capacity = Int where 1 <= it <= 9
-type Rate = Int where 1 <= it <= 3
-type Short = Int where 0 <= it <= 3
-type Long = Int where 0 <= it <= 9
-type Spare = Int where -1 <= it <= 12
-pub type SmallFleet = Int where 1 <= it <= 12
-
-pub data SmallJob {
-  total: Total,
-  capacity: Capacity,
-  tons_per_minute: Rate,
-  loading: Short,
-  haul: Long,
-  back: Long,
-  hot_after_haul: Spare,
-  table_after_haul: Spare,
-  max_trucks: SmallFleet,
-  is_paced: Bool,
-  cushion_if_paced: Short,
-}
-
-pub fn SmallJob.plan(self) -> Plan {
-  Sample {
-    total: @total,
-    capacity: @capacity,
-    tons_per_hour: 60 * @tons_per_minute,
-    loading: @loading,
-    haul: @haul,
-    back: @back,
-    max_trucks: @max_trucks,
-    hot_minutes: @haul + @hot_after_haul,
-    table_minutes: max(@haul + @table_after_haul, 1),
-    is_paced: @is_paced,
-    cushion: if @is_paced { @cushion_if_paced } else { 0 },
-  }.plan()
-}
 
 // What happened to a load.
 pub data Delivery {
@@ -248,40 +210,4 @@ pub fn play(plan: Plan, fleet: Int) -> Story {
 // The length of some of the real simulation's ticks, to compare with the model's minutes.
 pub fn in_minutes(plan: Plan, ticks: Int) -> Fraction {
   Fraction(ticks, 100 * plan.tons_per_hour.units)
-}
-
-// Jobs that are long enough for trucks to come round again, and for queues to spoil loads
-// unless they're paced.
-pub fn busy_jobs() -> List<Plan> {
-  var plans = List<Plan>()
-  for total in [18, 41] {
-    for loading in [0, 1, 3, 4] {
-      for back in [0, 2, 7] {
-        for hot_minutes in [4, 5, 7, 9, 14] {
-          plans.push(
-            Sample {
-              total,
-              capacity: 3,
-              tons_per_hour: 60,
-              loading,
-              haul: 4,
-              back,
-              max_trucks: 9,
-              hot_minutes,
-            }.plan()
-          )
-        }
-      }
-    }
-  }
-
-  paced = plans.map(plan => Plan { ..plan, is_paced: true })
-  plans + paced + paced.map(plan => Plan { ..plan, cushion: 3 })
-}
-
-// Their queues spoil loads, so extra trucks often stop the paver, as they seldom do in drawn jobs.
-pub fn busy_jobs_with_extra_trucks() -> List<Plan> {
-  var plans = busy_jobs()
-  for i, edit plan in plans { plan.extra_trucks = 1 + i % 7 }
-  plans
 }

@@ -2,7 +2,7 @@
 // these texts have one space between words.
 import ./fraction { Fraction, exact }
 import ./model { Story }
-import ./sample_jobs { Plan }
+import ./plan { Plan }
 
 type Number = Decimal(2)
 

@@ -1,6 +1,6 @@
-import ./drawn_jobs { draw_plans, realistic_jobs }
-import ./model { SmallJob }
-import ./sample_jobs { Plan, Sample }
+import ./model
+import ./plan { Plan }
+import ./sample_jobs { Sample, SmallJob, busy_jobs, draw_plans, realistic_jobs }
 
 expect find(Sample { hot_minutes: 9 }.job()) == [:arrives_cold(140)]
 expect find(Sample { table_minutes: 9 }.job()) == [:table_ends_on_the_road]
@@ -68,7 +68,7 @@ fn expect_true_obstacles(plan: Plan) {
 test "any small job's obstacles are real" (job: SmallJob) { expect_true_obstacles(job.plan()) }
 
 test "busy jobs' obstacles are real" {
-  for plan in model.busy_jobs() {
+  for plan in busy_jobs() {
     expect_true_obstacles(plan)
     expect_true_obstacles(Plan { ..plan, max_trucks: 3 })
   }

@@ -1,6 +1,6 @@
-import ./drawn_jobs { draw_plans, realistic_jobs }
-import ./model { SmallJob }
-import ./sample_jobs { Plan, Sample }
+import ./model
+import ./plan { Plan }
+import ./sample_jobs { Sample, SmallJob, busy_jobs, draw_plans, realistic_jobs }
 
 fn try_fleet(job: Job, fleet: Fleet) -> Tally { Tally.of(job, simulate(job, fleet).loads) }
 
@@ -63,7 +63,7 @@ fn expect_same_as_model(plan: Plan) {
 test "any small job gets the model's answer" (job: SmallJob) { expect_same_as_model(job.plan()) }
 
 test "busy jobs get the model's answer" {
-  for plan in model.busy_jobs() { expect_same_as_model(plan) }
+  for plan in busy_jobs() { expect_same_as_model(plan) }
 }
 
 test "any realistic job gets the model's answer" (seed: u64) {

@@ -1,6 +1,6 @@
-import ./drawn_jobs { draw_plans, realistic_jobs }
-import ./model { Delivery, SmallFleet, SmallJob, in_minutes }
-import ./sample_jobs { Plan, Sample }
+import ./model { Delivery, in_minutes }
+import ./plan { Plan }
+import ./sample_jobs { Sample, SmallFleet, SmallJob, busy_jobs, draw_plans, realistic_jobs }
 
 // Each load as (truck, starts loading, turn, tons laid), with the times in minutes.
 fn outline(sample: Sample, fleet: Fleet) -> List<(Int, Int, Int, Int)> {
@@ -97,7 +97,7 @@ test "any small job runs as it does in the model" (job: SmallJob, fleet: SmallFl
 }
 
 test "busy jobs run as they do in the model" {
-  for plan in model.busy_jobs() {
+  for plan in busy_jobs() {
     for fleet in 1..=plan.max_trucks { expect_same_as_model(plan, fleet) }
   }
 }

@@ -1,7 +1,7 @@
 import ./job { laying_time }
-import ./drawn_jobs { draw_plans, realistic_jobs }
-import ./model { SmallFleet, SmallJob, in_minutes }
-import ./sample_jobs { Plan, Sample }
+import ./model { in_minutes }
+import ./plan { Plan }
+import ./sample_jobs { Sample, SmallFleet, SmallJob, busy_jobs, draw_plans, realistic_jobs }
 import ./simulation { simulate }
 
 fn tally_of(sample: Sample, fleet: Int) -> Tally {
@@ -72,7 +72,7 @@ test "any small job adds up as it does in the model" (job: SmallJob, fleet: Smal
 }
 
 test "busy jobs add up as they do in the model" {
-  for plan in model.busy_jobs() {
+  for plan in busy_jobs() {
     for fleet in 1..=plan.max_trucks { expect_same_as_model(plan, fleet) }
   }
 }

@@ -1,6 +1,6 @@
-import ./drawn_jobs { realistic_jobs }
-import ./model { SmallFleet, SmallJob }
-import ./sample_jobs { Plan, Sample }
+import ./model
+import ./plan { Plan }
+import ./sample_jobs { Sample, SmallFleet, SmallJob, realistic_jobs }
 import ./simulation { simulate }
 
 fn drawing(job: Job, fleet: Int) -> Text { draw(job, simulate(job, fleet)) }

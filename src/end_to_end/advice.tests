@@ -1,12 +1,12 @@
 // Does what a report tells the planner to, and checks that it turns out as promised.
 import server/scenarios { CommandResult, run_command }
-import ../drawn_jobs { draw_plans, realistic_jobs }
 import ../fraction { Fraction, exact }
 import ../main { with_tool }
-import ../model { SmallFleet, busy_jobs_with_extra_trucks }
+import ../model
 import ../model_report { squeezed }
+import ../plan { Plan, Row }
 import ../printout { Printout }
-import ../sample_jobs { Plan, Row }
+import ../sample_jobs { SmallFleet, busy_jobs_with_extra_trucks, draw_plans, realistic_jobs }
 import ../units { Minutes }
 
 with scenarios

@@ -1,11 +1,11 @@
 // Holds every figure that's printed against the model, which tries each fleet up to the limit.
 import server/scenarios { run_command }
-import ../drawn_jobs { draw_plans, realistic_jobs }
 import ../main { with_tool }
-import ../model { SmallFleet, Story, busy_jobs_with_extra_trucks }
+import ../model { Story }
 import ../model_report { squeezed }
+import ../plan { Plan }
 import ../printout { Printout }
-import ../sample_jobs { Plan }
+import ../sample_jobs { SmallFleet, busy_jobs_with_extra_trucks, draw_plans, realistic_jobs }
 
 with scenarios
 

@@ -2,8 +2,9 @@
 import server/scenarios { run_command }
 import ../main { run_sample, with_tool }
 import ../model_report { squeezed }
+import ../plan { Plan, Row }
 import ../printout { Printout }
-import ../sample_jobs { Plan, Row, Sample, overlay, paced_overlay }
+import ../sample_jobs { Sample, overlay, paced_overlay }
 
 with scenarios
 
