@@ -1,6 +1,6 @@
 import ./model
 import ./plan { Plan }
-import ./sample_jobs { Sample, SmallJob, busy_jobs, draw_plans, realistic_jobs }
+import ./sample_jobs { Sample, realistic_jobs }
 
 expect find(Sample { hot_minutes: 9 }.job()) == [:arrives_cold(140)]
 expect find(Sample { table_minutes: 9 }.job()) == [:table_ends_on_the_road]
@@ -20,7 +20,7 @@ test "every obstacle is listed, and not just the first" {
 fn works(plan: Plan, fleet: Int) -> Bool { model.play(plan, fleet).works }
 
 // Holds what each obstacle tells the planner against what happens in the model.
-fn expect_true_obstacles(plan: Plan) {
+pub fn expect_true_obstacles(plan: Plan) {
   for fleet in 1..=plan.max_trucks {
     if works(plan, fleet) { return }
   }
@@ -63,23 +63,6 @@ fn expect_true_obstacles(plan: Plan) {
       }
     }
   }
-}
-
-test "any small job's obstacles are real" (job: SmallJob) { expect_true_obstacles(job.plan()) }
-
-test "busy jobs' obstacles are real" {
-  for plan in busy_jobs() {
-    expect_true_obstacles(plan)
-    expect_true_obstacles(Plan { ..plan, max_trucks: 3 })
-  }
-}
-
-test "any realistic job's obstacles are real" (seed: u64) {
-  for plan in draw_plans(seed) { expect_true_obstacles(plan) }
-}
-
-test "realistic jobs' obstacles are real" {
-  for plan in realistic_jobs() { expect_true_obstacles(plan) }
 }
 
 test "the realistic jobs meet every obstacle" {

@@ -1,6 +1,6 @@
 import ./model
 import ./plan { Plan }
-import ./sample_jobs { Sample, SmallJob, busy_jobs, draw_plans, realistic_jobs }
+import ./sample_jobs { Sample }
 
 fn try_fleet(job: Job, fleet: Fleet) -> Tally { Tally.of(job, simulate(job, fleet).loads) }
 
@@ -45,7 +45,7 @@ test "a huge limit ends once more trucks would stand idle" {
 }
 
 // The model tries every fleet up to the limit, with no shortcut.
-fn expect_same_as_model(plan: Plan) {
+pub fn expect_same_as_model(plan: Plan) {
   var expected: Int? = none
   for fleet in reverse 1..=plan.max_trucks {
     if model.play(plan, fleet).works { expected = fleet }
@@ -58,18 +58,4 @@ fn expect_same_as_model(plan: Plan) {
   for fleet in 1..=plan.max_trucks {
     expect try_fleet(job, fleet) == found.tallies[min(fleet, found.tallies.size) - 1]
   }
-}
-
-test "any small job gets the model's answer" (job: SmallJob) { expect_same_as_model(job.plan()) }
-
-test "busy jobs get the model's answer" {
-  for plan in busy_jobs() { expect_same_as_model(plan) }
-}
-
-test "any realistic job gets the model's answer" (seed: u64) {
-  for plan in draw_plans(seed) { expect_same_as_model(plan) }
-}
-
-test "realistic jobs get the model's answer" {
-  for plan in realistic_jobs() { expect_same_as_model(plan) }
 }

@@ -1,6 +1,6 @@
 import ./model { Delivery, in_minutes }
 import ./plan { Plan }
-import ./sample_jobs { Sample, SmallFleet, SmallJob, busy_jobs, draw_plans, realistic_jobs }
+import ./sample_jobs { Sample }
 
 // Each load as (truck, starts loading, turn, tons laid), with the times in minutes.
 fn outline(sample: Sample, fleet: Fleet) -> List<(Int, Int, Int, Int)> {
@@ -72,7 +72,7 @@ test "the first load is held until a slow plant's last load will be just in time
     == [(1, 0, 23, 20), (2, 13, 36, 20), (3, 26, 49, 10)]
 }
 
-fn expect_same_as_model(plan: Plan, fleet: Fleet) {
+pub fn expect_same_as_model(plan: Plan, fleet: Fleet) {
   run = simulate(plan.job(), fleet)
   deliveries = model.play(plan, fleet).deliveries
   expect run.loads.size == deliveries.size
@@ -89,25 +89,5 @@ fn expect_same_as_model(plan: Plan, fleet: Fleet) {
       is_rejected: load.is_rejected,
       laid: load.laid,
     }
-  }
-}
-
-test "any small job runs as it does in the model" (job: SmallJob, fleet: SmallFleet) {
-  expect_same_as_model(job.plan(), fleet)
-}
-
-test "busy jobs run as they do in the model" {
-  for plan in busy_jobs() {
-    for fleet in 1..=plan.max_trucks { expect_same_as_model(plan, fleet) }
-  }
-}
-
-test "any realistic job runs as it does in the model" (seed: u64, fleet: SmallFleet) {
-  for plan in draw_plans(seed) { expect_same_as_model(plan, fleet) }
-}
-
-test "realistic jobs run as they do in the model" {
-  for plan in realistic_jobs() {
-    for fleet in 1..=plan.max_trucks { expect_same_as_model(plan, fleet) }
   }
 }

@@ -1,7 +1,7 @@
 import ./job { laying_time }
 import ./model { in_minutes }
 import ./plan { Plan }
-import ./sample_jobs { Sample, SmallFleet, SmallJob, busy_jobs, draw_plans, realistic_jobs }
+import ./sample_jobs { Sample }
 import ./simulation { simulate }
 
 fn tally_of(sample: Sample, fleet: Int) -> Tally {
@@ -47,7 +47,7 @@ test "even a job of one load has to wait out its cushion" {
   expect not tally_of(Sample { ..one_load, hot_minutes: 14 }, 1).works
 }
 
-fn expect_same_as_model(plan: Plan, fleet: Int) {
+pub fn expect_same_as_model(plan: Plan, fleet: Int) {
   job = plan.job()
   tally = Tally.of(job, simulate(job, fleet).loads)
   story = model.play(plan, fleet)
@@ -64,25 +64,5 @@ fn expect_same_as_model(plan: Plan, fleet: Int) {
   // From its start to its finish, the paver is either laying or counted as stopped.
   if tally.start is some(start) and tally.finish is some(finish) {
     expect finish - start == laying_time(story.laid) + tally.stopped_time
-  }
-}
-
-test "any small job adds up as it does in the model" (job: SmallJob, fleet: SmallFleet) {
-  expect_same_as_model(job.plan(), fleet)
-}
-
-test "busy jobs add up as they do in the model" {
-  for plan in busy_jobs() {
-    for fleet in 1..=plan.max_trucks { expect_same_as_model(plan, fleet) }
-  }
-}
-
-test "any realistic job adds up as it does in the model" (seed: u64, fleet: SmallFleet) {
-  for plan in draw_plans(seed) { expect_same_as_model(plan, fleet) }
-}
-
-test "realistic jobs add up as they do in the model" {
-  for plan in realistic_jobs() {
-    for fleet in 1..=plan.max_trucks { expect_same_as_model(plan, fleet) }
   }
 }
