@@ -26,6 +26,7 @@ proof fn time_is_limited(job: Job, fleet: Int, loads: [Load]) {
   claim every time in reorders(loads) { time <= job.hold() + settled(loads) * job.round_trip() }
   claim every load in loads { keeps_time(job, load) and is_judged_fairly(job, load) }
 
+  // The first load is never ordered again, so it's always settled.
   if loads.size == 1 { first_load_never_spoils(job, fleet, loads[0]) }
   if loads.size > 0 { time_is_limited(job, fleet, loads[..loads.size - 1]) }
 
